@@ -1,0 +1,47 @@
+// What a playback is given: the recorder's contents, the listening periods and the link's quality.
+import ./spans { Span, max_packets }
+
+// Mission time, which counts from the start of the playback. This range holds any Duration.
+pub type Seconds = Int where 0 <= it <= 1 << 41
+
+pub type PacketCount = Int where 1 <= it <= max_packets
+pub type PacketBytes = Int where 1 <= it <= 65_536  // The most that a CCSDS space packet holds.
+pub type Chance = F64 where 0.0 <= it <= 1.0
+
+pub data Recorder {
+  packets: PacketCount,
+  packets_per_block: PacketCount,
+  packet_bytes: PacketBytes = 256,
+}
+
+pub data Calibration { name: Text, packets: Span }
+
+pub data Observation { name: Text, packets: Span, priority: i32, calibrations: List<Calibration> }
+
+// A time when the ground listens. It's divided evenly into `capacity` slots of one packet each,
+// which at most `commands` requests may fill.
+pub data Period { start: Seconds, end: Seconds, capacity: PacketCount, commands: u32 }
+  where start < end
+
+pub data Simulation {
+  seed: Int = 0,
+  command_loss: Chance = 0.0,
+  packet_loss: Chance = 0.0,
+  packet_damage: Chance = 0.0,
+}
+
+pub data Mission {
+  light_time: Seconds,  // One way.
+  recorder: Recorder,
+  calibrations: List<Calibration> = [],
+  observations: List<Observation>,
+  periods: List<Period>,
+  simulation: Simulation = Simulation {},
+}
+
+// Writes a time as a mission file would, such as 4h30m00s.
+pub fn time_text(time: Seconds) -> Text {
+  "{time / 3600}h{(time / 60 % 60).zero_pad(2)}m{(time % 60).zero_pad(2)}s"
+}
+
+expect time_text(100 * 3600 + 5 * 60 + 9) == "100h05m09s"
