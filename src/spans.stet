@@ -26,3 +26,14 @@ pub Span is Shown {
 }
 
 expect "{Span(3, 4)} {Span(3, 10)}" == "3 3-9"
+
+// Adds a span that starts no earlier than the last one, and joins the two if they touch.
+pub fn append(edit sorted: List<Span>, span: Span) {
+  claim not sorted.is_empty()
+
+  if sorted.last() is some(last) and span.start <= last.end {
+    sorted[sorted.size - 1] = Span(last.start, max(last.end, span.end))
+  } else {
+    sorted.push(span)
+  }
+}

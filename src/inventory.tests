@@ -1,0 +1,26 @@
+import ./mission { Calibration }
+import ./samples { mission_with, observation }
+
+fn sample() -> Inventory {
+  dark = Calibration { name: "dark", packets: Span(94, 95) }
+  Inventory(mission_with([observation("map", Span(19, 31), calibrations: [dark])]))
+}
+
+test "one missing packet keeps its block" {
+  var inventory = sample()
+  expect inventory.erasable_blocks() == [0, 4, 5, 6, 7, 8]
+
+  for packet in 19..29 { inventory.mark_archived(packet) }
+  expect inventory.erasable_blocks() == [0, 1, 4, 5, 6, 7, 8]
+
+  inventory.mark_archived(29)
+  inventory.mark_archived(94)
+  expect inventory.erasable_blocks() == [0, 1, 2, 4, 5, 6, 7, 8, 9]
+}
+
+test "gaps are the runs of wanted packets that aren't archived" {
+  var inventory = sample()
+  for packet in [20, 25, 26] { inventory.mark_archived(packet) }
+  expect inventory.gaps(Span(0, 95)) == [Span(19, 20), Span(21, 25), Span(27, 31), Span(94, 95)]
+  expect inventory.gaps(Span(22, 28)) == [Span(22, 25), Span(27, 28)]
+}
