@@ -23,6 +23,15 @@ pub data Observation { name: Text, packets: Span, priority: i32, calibrations: L
 pub data Period { start: Seconds, end: Seconds, capacity: PacketCount, commands: u32 }
   where start < end
 
+// Returns when the period's first `slots` packets have all reached the ground.
+pub fn Period.time_after(self, slots: Int) -> Seconds {
+  require 0 <= slots <= @capacity
+  claim @start <= result <= @end
+  claim (result - @start) * @capacity >= (@end - @start) * slots
+
+  @start + Int((i128(@end - @start) * slots + @capacity - 1) / @capacity)
+}
+
 pub data Simulation {
   seed: Int = 0,
   command_loss: Chance = 0.0,

@@ -18,6 +18,8 @@ pub fn Span.size(self) -> Int { @end - @start }
 
 pub fn Span.has(self, number: Int) -> Bool { @start <= number < @end }
 
+pub fn Span.overlaps(self, other: Span) -> Bool { @start < other.end and other.start < @end }
+
 // People read a span by its first and last numbers.
 pub Span is Shown {
   fn text(self) -> Text {
@@ -37,3 +39,13 @@ pub fn append(edit sorted: List<Span>, span: Span) {
     sorted.push(span)
   }
 }
+
+// Returns the same numbers as spans that are in order and don't touch.
+pub fn joined(take spans: List<Span>) -> List<Span> {
+  spans.sort_by(span => span.start)
+  var sorted = List<Span>()
+  for span in spans { append(edit sorted, span) }
+  sorted
+}
+
+expect joined([Span(9, 10), Span(2, 3), Span(0, 5), Span(5, 8)]) == [Span(0, 8), Span(9, 10)]
