@@ -49,3 +49,11 @@ pub fn joined(take spans: List<Span>) -> List<Span> {
 }
 
 expect joined([Span(9, 10), Span(2, 3), Span(0, 5), Span(5, 8)]) == [Span(0, 8), Span(9, 10)]
+
+pub fn total_size(spans: [Span]) -> Int { spans.sum(span => span.size()) }
+
+// Returns those of `sorted` that overlap `span`.
+pub fn overlapping(sorted: [Span], span: Span) -> [Span] {
+  rest = sorted[sorted.partition_point(other => other.end <= span.start)..]
+  rest[..rest.partition_point(other => other.start < span.end)]
+}

@@ -1,0 +1,74 @@
+// Merges gaps into a few commands. A command asks for one run of packets, so one that covers two
+// gaps also spends capacity on all that lies between them.
+import ./spans { Span }
+
+// `in_flight` is in order, and no command may reach across it.
+pub data Budget { capacity: Int, commands: Int, in_flight: List<Span> }
+
+// The gaps that have been chosen so far, and the ranges that cover them with the fewest packets.
+pub type Selection { budget: Budget, gaps: List<Span> = [], pub readonly ranges: List<Span> = [] }
+
+pub fn Selection.new(take budget: Budget) -> Selection { Selection { budget } }
+
+pub fn Selection.is_full(self) -> Bool { spans.total_size(@ranges) == @budget.capacity }
+
+// Adds all of the gaps, or else none of them and returns false. None of them may be in flight.
+pub fn Selection.add_all(edit self, gaps: [Span]) -> Bool {
+  if gaps.is_empty() { return true }
+  all_gaps = spans.joined(@gaps + gaps)
+  @ranges = cover(all_gaps, @budget) else return false
+  @gaps = all_gaps
+  true
+}
+
+// Adds each gap that fits, and of the others, as much as fits from either end.
+pub fn Selection.add_what_fits(edit self, gaps: [Span]) {
+  if @add_all(gaps) { return }
+  for gap in gaps {
+    if @is_full() { return }
+    if @longest_fitting_end(gap) is some(part) { _ = @add_all([part]) }
+  }
+}
+
+fn Selection.longest_fitting_end(self, gap: Span) -> Span? {
+  head = largest_size(gap.size(), size => @has_room_for(Span(gap.start, gap.start + size)))
+  if head == gap.size() { return gap }
+
+  tail = largest_size(gap.size(), size => @has_room_for(Span(gap.end - size, gap.end)))
+  if tail > head { return Span(gap.end - tail, gap.end) }
+  if head > 0 { Span(gap.start, gap.start + head) } else { none }
+}
+
+fn Selection.has_room_for(self, gap: Span) -> Bool {
+  cover(spans.joined(@gaps + [gap]), @budget) is not none
+}
+
+// Returns the largest size up to `limit` that fits, or 0. If a size fits, smaller ones have to.
+fn largest_size(limit: Int, fits: fn(Int) -> Bool) -> Int {
+  var low = 0, high = limit
+  while low < high {
+    middle = (low + high + 1) / 2
+    if fits(middle) { low = middle } else { high = middle - 1 }
+  }
+
+  low
+}
+
+// Returns the smallest ranges that cover the gaps, or none if there are none within the budget.
+// Each bridge between neighbors saves one command, so it builds the shortest bridges.
+fn cover(gaps: [Span], budget: Budget) -> List<Span>? {
+  if spans.total_size(gaps) > budget.capacity { return none }
+  excess = gaps.size - budget.commands
+  if excess <= 0 { return copy gaps }
+
+  var bridges = List<Span>()
+  for at in 1..gaps.size {
+    bridge = Span(gaps[at - 1].end, gaps[at].start)
+    if spans.overlapping(budget.in_flight, bridge).is_empty() { bridges.push(bridge) }
+  }
+
+  if bridges.size < excess { return none }
+  bridges.sort_by_int(bridge => bridge.size())
+  ranges = spans.joined(gaps + bridges[..excess])
+  if spans.total_size(ranges) <= budget.capacity { ranges } else { none }
+}
