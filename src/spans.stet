@@ -57,3 +57,17 @@ pub fn overlapping(sorted: [Span], span: Span) -> [Span] {
   rest = sorted[sorted.partition_point(other => other.end <= span.start)..]
   rest[..rest.partition_point(other => other.start < span.end)]
 }
+
+// Returns the parts of this span that are in none of `sorted`.
+pub fn Span.without(self, sorted: [Span]) -> List<Span> {
+  var parts = List<Span>(), start = @start
+  for hole in overlapping(sorted, self) {
+    if start < hole.start { parts.push(Span(start, hole.start)) }
+    start = hole.end
+  }
+
+  if start < @end { parts.push(Span(start, @end)) }
+  parts
+}
+
+expect Span(2, 9).without([Span(0, 3), Span(5, 6), Span(9, 10)]) == [Span(3, 5), Span(6, 9)]

@@ -1,0 +1,69 @@
+// Chooses what to ask for in a listening period. It takes it that whatever is in flight will
+// arrive, and leaves any losses to the plans for later periods.
+import ./inventory { Inventory }
+import ./ledger { Ledger }
+import ./mission { Mission }
+import ./selection { Budget, Selection }
+import ./spans { Span }
+
+// What an observation still has to ask for. Its calibration comes first, since any part of the
+// observation needs that.
+type Need { priority: Int, gaps: List<Span>, size: Int }
+
+// Returns the ranges to request for the period with this index, at its uplink time.
+pub fn plan(mission: Mission, index: Size, inventory: Inventory, ledger: Ledger) -> List<Span> {
+  period = mission.periods[index]
+  if period.commands == 0 { return [] }
+
+  in_flight = ledger.in_flight(mission.uplink_time(period))
+  var selection =
+    Selection(Budget { capacity: period.capacity, commands: period.commands, in_flight })
+  var outlook = Selection(remaining_budget(mission, index, ledger))
+  var out_of_reach = List<Need>()
+  for need in ranked_needs(mission, inventory, in_flight) {
+    if selection.is_full() { return selection.ranges }
+    if outlook.add_all(need.gaps) {
+      selection.add_what_fits(need.gaps)
+    } else {
+      out_of_reach.push(need)
+    }
+  }
+
+  for need in out_of_reach { selection.add_what_fits(need.gaps) }
+
+  // Only a calibration that no observation uses can add anything here.
+  for calibration in mission.calibrations {
+    selection.add_what_fits(open_gaps(calibration.packets, inventory, in_flight))
+  }
+
+  selection.ranges
+}
+
+// Puts the highest priority first, and among equals, the one that's closest to being complete.
+fn ranked_needs(mission: Mission, inventory: Inventory, in_flight: [Span]) -> List<Need> {
+  var needs = List<Need>()
+  for observation in mission.observations {
+    parts = observation.calibrations.map(calibration => calibration.packets) + [observation.packets]
+    gaps = parts.flat_map(packets => open_gaps(packets, inventory, in_flight))
+    needs.push(Need { priority: observation.priority, size: spans.total_size(gaps), gaps })
+  }
+
+  needs.sort_by(need => (-need.priority, need.size))
+  needs
+}
+
+fn open_gaps(packets: Span, inventory: Inventory, in_flight: [Span]) -> List<Span> {
+  packets.without(in_flight).flat_map(part => inventory.gaps(part))
+}
+
+// Pools this period with all the later ones. That's exact for the last period. Before it, it's
+// hopeful, since packets get lost and a range that's split between periods takes a command in each.
+fn remaining_budget(mission: Mission, index: Size, ledger: Ledger) -> Budget {
+  periods = mission.periods[index..].filter(period => period.commands > 0)
+  last = periods.last() else panic("the period that's being planned allows a command")
+  Budget {
+    capacity: periods.sum(period => Int(period.capacity)),
+    commands: periods.sum(period => Int(period.commands)),
+    in_flight: ledger.in_flight(mission.uplink_time(last)),
+  }
+}

@@ -1,0 +1,65 @@
+import ./mission { Calibration }
+import ./samples { mission_with, observation, period }
+
+const dark = Calibration { name: "dark", packets: Span(90, 95) }
+
+fn first_plan(mission: Mission) -> List<Span> {
+  plan(mission, 0, Inventory(mission), Ledger(mission.light_time, mission.periods))
+}
+
+test "an observation that can be completed goes before a more important one that can't" {
+  observations = [observation("large", Span(0, 30), 9), observation("small", Span(50, 65), 1)]
+  expect first_plan(mission_with(observations, [period(1000, 20, 3)])) == [Span(0, 5), Span(50, 65)]
+}
+
+test "calibration counts toward what it takes to complete an observation" {
+  observations = [observation("map", Span(0, 16), 9, [dark]), observation("dust", Span(50, 70), 1)]
+  expect first_plan(mission_with(observations, [period(1000, 20, 3)])) == [Span(50, 70)]
+  expect first_plan(mission_with(observations, [period(1000, 21, 3)]))
+    == [Span(0, 16), Span(90, 95)]
+  expect first_plan(mission_with(observations, [period(1000, 21, 1)])) == [Span(50, 70)]
+}
+
+test "an observation may be completed over several periods, if they allow commands" {
+  observations = [observation("large", Span(0, 30), 9), observation("small", Span(50, 70), 1)]
+  first = period(1000, 20, 3)
+  expect first_plan(mission_with(observations, [first, period(1100, 10, 1)])) == [Span(0, 20)]
+  expect first_plan(mission_with(observations, [first, period(1100, 10, 0)])) == [Span(50, 70)]
+}
+
+test "a shared calibration is paid for once" {
+  observations = [
+    observation("a", Span(0, 5), 3, [dark]),
+    observation("b", Span(20, 25), 2, [dark]),
+    observation("c", Span(40, 45), 1),
+  ]
+
+  expect first_plan(mission_with(observations, [period(1000, 15, 3)]))
+    == [Span(0, 5), Span(20, 25), Span(90, 95)]
+}
+
+test "a tie in priority goes to the smaller observation, and then to the one listed first" {
+  observations = [
+    observation("a", Span(0, 10)),
+    observation("b", Span(60, 68)),
+    observation("c", Span(30, 38)),
+  ]
+  expect first_plan(mission_with(observations, [period(1000, 10, 1)])) == [Span(60, 68)]
+}
+
+test "a calibration that nothing uses gets what's left" {
+  mission = mission_with([observation("a", Span(0, 8))], [period(1000, 10, 2)])
+  expect first_plan(Mission { ..mission, calibrations: [dark] }) == [Span(0, 8), Span(90, 92)]
+}
+
+test "a packet is left alone while it's in flight, and asked for again if it never came" {
+  periods = [period(1000, 10, 2), period(2099, 10, 2), period(2199, 10, 2)]
+  mission = mission_with([observation("a", Span(0, 15))], periods)
+  var inventory = Inventory(mission), ledger = Ledger(mission.light_time, periods)
+  _ = ledger.book(0, Span(0, 10), 0)
+  expect plan(mission, 1, inventory, ledger) == [Span(10, 15)]
+
+  _ = ledger.book(1, Span(10, 15), 1099)
+  for packet in [0, 2, 4, 5, 6, 7, 8] { inventory.mark_archived(packet) }
+  expect plan(mission, 2, inventory, ledger) == [Span(1, 4), Span(9, 10)]
+}
