@@ -1,0 +1,31 @@
+// The folder that a playback fills. packets.bin has the frames, in the order that they arrived.
+import io
+import json
+import ./catalog { Catalog }
+import ./packets { Packet }
+
+pub type Archive { folder: Path, frames: io.File }
+
+// Fails if the folder has an earlier playback's packets, which may be the only copy of them.
+pub fn Archive.create(folder: Path) -> Archive {
+  io.make_folders(folder)
+  path: Path = "{folder}/packets.bin"
+  frames = io.create_new(path, replacing: none)
+  io.sync_parent(path)
+  Archive { folder, frames }
+}
+
+// Once this returns, the packets survive a power cut. If it fails, the file may end in part of a
+// frame, so nothing more may be stored.
+pub fn Archive.store(self, batch: [Packet]) {
+  claim if succeeds {
+    io.File.add returned _ and after io.File.add(_, _) returned _ { io.File.sync returned _ }
+  }
+
+  @frames.add(batch.flat_map(packet => packet.frame()))
+  @frames.sync()
+}
+
+pub fn Archive.save_catalog(self, catalog: Catalog) {
+  io.save("{@folder}/catalog.json", json.pretty(json.encode(catalog)) + "\n")
+}
