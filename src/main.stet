@@ -1,4 +1,4 @@
-// flyby MISSION ARCHIVE [--speed N]
+// flyby MISSION ARCHIVE [--speed N] [--timeline]
 //
 // Plays back a simulated spacecraft's recorder into the folder ARCHIVE, and prints a catalog.
 import cli
@@ -15,6 +15,7 @@ data Options {
   mission: cli.File,  // a JSON file with the observations and the listening periods
   archive: cli.File,  // the folder for packets.bin and catalog.json
   speed: Speed?,      // run N times faster than life, and not as fast as possible
+  timeline: Bool,     // print each request, answer and erase order on standard error
 }
 
 Options is cli.Cli { mission as "MISSION", archive as "ARCHIVE" }
@@ -38,7 +39,7 @@ fn main() -> u8 {
   mission = mission_file.parse(source) catch e { return report_error(2, e.reason) }
   archive = Archive.create(options.archive.path()) catch e { return report_error(2, "{e}") }
 
-  playback = Playback { mission, archive, speed: options.speed }
+  playback = Playback { mission, archive, speed: options.speed, shows_timeline: options.timeline }
   play_and_catalog(playback) catch e { return report_error(1, "{e}") }
 
   0

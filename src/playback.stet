@@ -1,15 +1,17 @@
 // Runs a task for each listening period, beside the spacecraft's. A period's task lasts from its
 // uplink, a round trip before it starts, to its end, so several are under way at once.
+import io
 import tasks
 import ./archive { Archive }
 import ./ground { Ground }
 import ./link { Link, Space }
-import ./mission { Mission }
+import ./mission { Mission, time_text }
 import ./mission_clock { Alarms, MissionClock, Speed, keep_time, sleep_until }
 import ./packets { Packet, intact_packet }
 import ./spacecraft { Spacecraft }
+import ./spans { runs_text }
 
-pub data Playback { mission: Mission, archive: Archive, speed: Speed? }
+pub data Playback { mission: Mission, archive: Archive, speed: Speed?, shows_timeline: Bool }
 
 pub fn Playback.run(self) {
   period_count = @mission.periods.size
@@ -32,31 +34,46 @@ fn Playback.run_period(self, index: Size) {
   requests = Ground.plan(index).map(range => {
     request = Ground.book(index, range, MissionClock.now())
     link.send(:play(request.packets, period, request.first_slot))
+    @report(index, "requested {request.packets}, due {time_text(request.due)}")
     request
   })
 
   for request in requests {
     sleep_until(task, request.due)
-    @archive_arrivals()
+    @archive_arrivals(index)
   }
 
   // The order repeats the earlier ones, in case they were lost.
   sleep_until(task, period.end)
   blocks = Ground.erasable_blocks()
-  if not blocks.is_empty() { link.send(:erase(blocks)) }
+  if not blocks.is_empty() {
+    link.send(:erase(blocks))
+    @report(index, "ordered erasure of blocks {runs_text(blocks)}")
+  }
 
   MissionClock.fall_asleep(task)
 }
 
-fn Playback.archive_arrivals(self) {
-  var batch = List<Packet>()
+fn Playback.archive_arrivals(self, index: Size) {
+  var batch = List<Packet>(), damaged = 0, unneeded = 0
   while link.receive() is some(frame) {
-    if intact_packet(frame) is some(packet) and Ground.is_missing(packet.number) {
-      batch.push(packet)
+    match intact_packet(frame) {
+      some(packet) if Ground.is_missing(packet.number) => batch.push(packet)
+      some(_) => unneeded += 1
+      none => damaged += 1
     }
   }
 
-  if batch.is_empty() { return }
-  @archive.store(batch)
-  Ground.mark_archived(batch)
+  if not batch.is_empty() {
+    @archive.store(batch)
+    Ground.mark_archived(batch)
+  }
+
+  numbers = runs_text(batch.map(packet => Int(packet.number)))
+  @report(index, "archived {numbers} ({damaged} damaged, {unneeded} not needed)")
+}
+
+fn Playback.report(self, index: Size, event: Str) {
+  if not @shows_timeline { return }
+  io.print_error("{time_text(MissionClock.now()).pad_start(10)}  period {index + 1}  {event}")
 }

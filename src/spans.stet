@@ -71,3 +71,10 @@ pub fn Span.without(self, sorted: [Span]) -> List<Span> {
 }
 
 expect Span(2, 9).without([Span(0, 3), Span(5, 6), Span(9, 10)]) == [Span(3, 5), Span(6, 9)]
+
+pub fn runs_text(numbers: [Int]) -> Text {
+  if numbers.is_empty() { return "none" }
+  joined(numbers.map(number => Span(number, number + 1))).map(run => run.text()).join(",")
+}
+
+expect runs_text([7, 1, 2, 3]) == "1-3,7"

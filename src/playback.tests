@@ -1,0 +1,132 @@
+// Flies generated missions, and compares the timeline, the archive and the catalog with the rules.
+import system { FakeDisk }
+import unix { FakeStderr }
+import ./audit { check_timeline, wanted_packets }
+import ./catalog { Catalog, Status }
+import ./ground { Records }
+import ./mission { Calibration, Chance, Observation, Period, Simulation }
+import ./samples { mission_with, observation, period }
+import ./spans { Span }
+
+with Fs, Disk, FileInfo, FileControl = FakeDisk.new(), Stderr = FakeStderr.new()
+
+type Position = Int where 0 <= it < 95
+type Few = Int where 0 <= it <= 3
+type Capacity = Int where 1 <= it <= 150
+
+// A round trip takes 1,000 seconds, so periods may or may not hear how the one before went.
+table Pause | seconds: Int {
+  zero      | 0
+  short     | 300
+  tight     | 950
+  exact     | 1000
+  long      | 5000
+}
+
+table Weather | chance: Chance {
+  clear       | 0.0
+  noisy       | 0.1
+  stormy      | 0.4
+}
+
+data Drawn { a: Position, b: Position, priority: Few, calibrations: Few }
+data Pass { pause: Pause, capacity: Capacity, commands: Few }
+
+const calibrations: List<Calibration> = [
+  Calibration { name: "dark", packets: Span(0, 3) },
+  Calibration { name: "flat", packets: Span(48, 52) },
+  Calibration { name: "lamp", packets: Span(94, 95) },
+]
+
+fn observations_of(drawn: [Drawn]) -> List<Observation> {
+  drawn.map(one => {
+    span = Span(min(one.a, one.b), max(one.a, one.b) + 1)
+    observation("{span}", span, i32(one.priority), calibrations[..one.calibrations])
+  })
+}
+
+fn periods_of(passes: [Pass]) -> List<Period> {
+  var periods = List<Period>()
+  for pass in passes {
+    start = (periods.last()?.end else 1000) + pass.pause.seconds
+    periods.push(period(start, pass.capacity, u32(pass.commands)))
+  }
+
+  periods
+}
+
+fn faults(seed: Int, weather: Weather) -> Simulation {
+  chance = weather.chance
+  Simulation { seed, command_loss: chance, packet_loss: chance, packet_damage: chance }
+}
+
+fn fly_and_check(mission: Mission) -> audit.Findings {
+  playback = Playback { mission, archive: Archive.create("out"), speed: none, shows_timeline: true }
+  with Ground = Records(mission) {
+    playback.run()
+    findings = check_timeline(mission, timeline())
+    expect io.read("out/packets.bin") == findings.archived.flat_map(
+      number => spacecraft.recorded_packet(mission.recorder, u32(number)).frame()
+    )
+    check_catalog(mission, Ground.catalog(), findings.archived)
+    findings
+  }
+}
+
+fn timeline() -> Text { Stderr.bytes.utf8_lossy() }
+
+fn check_catalog(mission: Mission, catalog: Catalog, archived: [Int]) {
+  for at, wanted in mission.observations {
+    count = archived.count(packet => wanted.packets.has(packet))
+    is_calibrated = wanted.calibrations.all(calibration => {
+      archived.count(packet => calibration.packets.has(packet)) == calibration.packets.size()
+    })
+
+    entry = catalog.observations[at]
+    expect entry.archived == count
+    expect (entry.status is :unretrieved) == (count == 0)
+    expect (entry.status is :complete) == (count == wanted.packets.size() and is_calibrated)
+  }
+}
+
+test "every mission keeps the rules" (
+  drawn: List<Drawn>,
+  passes: List<Pass>,
+  weather: Weather,
+  seed: Int,
+) {
+  mission = mission_with(observations_of(drawn), periods_of(passes))
+  _ = fly_and_check(Mission { ..mission, simulation: faults(seed, weather) })
+}
+
+test "with time to spare, everything is retrieved and every block is freed" (
+  drawn: List<Drawn>,
+  seed: Int,
+) {
+  passes = List.filled(60, Pass { pause: :tight, capacity: 40, commands: 3 })
+  mission = mission_with(observations_of(drawn), periods_of(passes))
+  findings = fly_and_check(Mission { ..mission, simulation: faults(seed, :noisy) })
+  expect findings.archived.sorted() == wanted_packets(mission)
+  expect findings.erased_blocks.size == 10
+}
+
+test "several periods have requests in flight at once, however their tasks are scheduled" {
+  passes =
+    [Pause.zero, :zero, :short, :exact].map(pause => Pass { pause, capacity: 10, commands: 1 })
+  mission = mission_with([observation("map", Span(0, 95))], periods_of(passes))
+  _ = simulate(only: [], () => fly_and_check(mission))
+  expect timeline().lines().map(line => line.trim()).join("\n") == """
+    0h00m00s  period 1  requested 0-9, due 0h18m20s
+    0h01m40s  period 2  requested 10-19, due 0h20m00s
+    0h08m20s  period 3  requested 20-29, due 0h26m40s
+    0h18m20s  period 1  archived 0-9 (0 damaged, 0 not needed)
+    0h18m20s  period 1  ordered erasure of blocks 0
+    0h20m00s  period 2  archived 10-19 (0 damaged, 0 not needed)
+    0h20m00s  period 2  ordered erasure of blocks 0-1
+    0h26m40s  period 3  archived 20-29 (0 damaged, 0 not needed)
+    0h26m40s  period 3  ordered erasure of blocks 0-2
+    0h26m40s  period 4  requested 30-39, due 0h45m00s
+    0h45m00s  period 4  archived 30-39 (0 damaged, 0 not needed)
+    0h45m00s  period 4  ordered erasure of blocks 0-3
+    """
+}
