@@ -35,7 +35,7 @@ pub fn check_timeline(mission: Mission, timeline: Str) -> Findings {
   var asked = List<Asked>(), archived = List<Int>(), erased_blocks = Set<Int>(), now = 0
   for line in timeline.lines() {
     words = line.words().list()
-    if words[0] == "flyby:" { continue }  // It's an error message.
+    if words[0] == "OBSERVATION" { break }  // The catalog follows the timeline.
     expect seconds(words[0]) >= now
     now = seconds(words[0])
 

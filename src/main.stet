@@ -3,7 +3,9 @@
 // Plays back a simulated spacecraft's recorder into the folder ARCHIVE, and prints a catalog.
 import cli
 import io
+import sockets
 import system
+import tasks
 import ./archive { Archive }
 import ./ground { Ground, Records }
 import ./mission_clock { Speed }
@@ -15,7 +17,7 @@ data Options {
   mission: cli.File,  // a JSON file with the observations and the listening periods
   archive: cli.File,  // the folder for packets.bin and catalog.json
   speed: Speed?,      // run N times faster than life, and not as fast as possible
-  timeline: Bool,     // print each request, answer and erase order on standard error
+  timeline: Bool,     // print each request, answer and erase order as it happens
 }
 
 Options is cli.Cli { mission as "MISSION", archive as "ARCHIVE" }
@@ -24,12 +26,38 @@ fn report_error(exit_code: u8, message: Str) -> u8 {
   io.report(exit_code, "flyby: {system.unquoted_line(message)}")
 }
 
-fn play_and_catalog(playback: Playback) {
+fn play_until_signal(playback: Playback) -> u8 {
+  (exit_code, received) = sockets.until_signal([:int, :term, :hup], 30s, () => {
+    playback.run() catch e {
+      // A signal also makes file calls fail, which isn't the disk's fault.
+      return report_error(
+        1,
+        if tasks.is_canceled() {
+          "the playback was interrupted"
+        } else {
+          "the playback stopped: {e}"
+        },
+      )
+    }
+
+    0
+  })
+
+  if received is some(signal) { Signals.exit_with_signal(signal) }
+  exit_code
+}
+
+// A playback that stops early still gets a catalog, and one that can't be saved is still printed.
+fn play_and_catalog(playback: Playback) -> u8 {
   with Ground = Records(playback.mission) {
-    playback.run()
+    var exit_code = play_until_signal(playback)
     catalog = Ground.catalog()
-    playback.archive.save_catalog(catalog)
-    io.write_stdout(catalog.summary())
+    playback.archive.save_catalog(catalog) catch e { exit_code = report_error(1, "{e}") }
+    io.write_stdout(catalog.summary()) catch e {
+      exit_code = report_error(1, "output was lost: {e}")
+    }
+
+    exit_code
   }
 }
 
@@ -40,7 +68,5 @@ fn main() -> u8 {
   archive = Archive.create(options.archive.path()) catch e { return report_error(2, "{e}") }
 
   playback = Playback { mission, archive, speed: options.speed, shows_timeline: options.timeline }
-  play_and_catalog(playback) catch e { return report_error(1, "{e}") }
-
-  0
+  play_and_catalog(playback)
 }

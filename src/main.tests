@@ -1,7 +1,13 @@
 // These tests run the real main on a simulated machine.
 import json
-import server/scenarios { CommandResult, read_file, read_file_bytes, run_command }
+import tasks
+import server/scenarios {
+  CommandResult, power_loss, read_file, read_file_bytes, run_command, set_disk_fault, start_command,
+  wait,
+}
+import ./audit
 import ./catalog { Catalog, Gap }
+import ./spacecraft
 
 // The second period's requests leave before the first one's are answered.
 const small_mission = `
@@ -55,5 +61,60 @@ test "a mission that's missing or invalid is refused" with scenarios {
       == CommandResult { exit_code: 2, stderr: "flyby: \"x\": no such file or folder\n" }
     expect run_command("empty.json out").exit_code == 2
     expect read_file_bytes("out/packets.bin") is none
+  })
+}
+
+test "of two playbacks into one folder, one is refused" with scenarios {
+  with_tool(() => {
+    results = simulate(only: [], () => tasks.map_index(2, _ => run_command("mission.json out")))
+    expect results.map(one => one.exit_code).sorted() == [0, 2]
+    expect read_file_bytes("out/packets.bin")?.size == 30 * 16
+  })
+}
+
+test "a playback that's interrupted catalogs what it has" with scenarios {
+  with_tool(() => {
+    process = start_command("mission.json out --speed 3600")
+    wait(5500ms)
+    process.signal(:int)
+    expect process.wait_for_exit(1s) == 130
+    expect process.stderr() == "flyby: the playback was interrupted\n"
+    expect process.stdout().ends_with("0 complete, 1 partial, 1 unretrieved\n")
+    expect saved_catalog() is some(saved) and saved.observations[0].archived == 10
+  })
+}
+
+test "a full disk stops the playback before it erases what it couldn't save" with scenarios {
+  with_tool(() => {
+    process = start_command("mission.json out --speed 3600 --timeline")
+    wait(3s)
+    set_disk_fault(:full)
+    expect process.wait_for_exit(1m) == 1
+    expect process.stderr().contains("the playback stopped")
+      and not process.stdout().contains("erasure")
+    expect process.stdout().ends_with("0 complete, 0 partial, 2 unretrieved\n")
+  })
+}
+
+test "whatever fails, the packets of every block that was ordered erased are on disk"
+    with scenarios {
+  mission = mission_file.parse(small_mission)
+  with_tool(() => {
+    timeline = simulate(() => run_command("mission.json out --timeline")).stdout
+    power_loss()
+
+    archived = audit.check_timeline(mission, timeline).archived
+    frames =
+      archived.flat_map(number => spacecraft.recorded_packet(mission.recorder, u32(number)).frame())
+    expect (read_file_bytes("out/packets.bin") else []).starts_with(frames)
+  })
+}
+
+test "a timeline that can't be written stops the playback" with scenarios {
+  with_tool(() => {
+    process = start_command("mission.json out --timeline")
+    process.close_output()
+    expect process.wait_for_exit(1m) == 1
+    expect process.stderr().contains("the playback stopped") and saved_catalog() is not none
   })
 }

@@ -75,5 +75,5 @@ fn Playback.archive_arrivals(self, index: Size) {
 
 fn Playback.report(self, index: Size, event: Str) {
   if not @shows_timeline { return }
-  io.print_error("{time_text(MissionClock.now()).pad_start(10)}  period {index + 1}  {event}")
+  io.write_stdout("{time_text(MissionClock.now()).pad_start(10)}  period {index + 1}  {event}\n")
 }

@@ -1,6 +1,5 @@
 // Flies generated missions, and compares the timeline, the archive and the catalog with the rules.
-import system { FakeDisk }
-import unix { FakeStderr }
+import system { FakeDisk, FakeStdout }
 import ./audit { check_timeline, wanted_packets }
 import ./catalog { Catalog, Status }
 import ./ground { Records }
@@ -8,7 +7,7 @@ import ./mission { Calibration, Chance, Observation, Period, Simulation }
 import ./samples { mission_with, observation, period }
 import ./spans { Span }
 
-with Fs, Disk, FileInfo, FileControl = FakeDisk.new(), Stderr = FakeStderr.new()
+with Fs, Disk, FileInfo, FileControl = FakeDisk.new(), Stdout = FakeStdout.new()
 
 type Position = Int where 0 <= it < 95
 type Few = Int where 0 <= it <= 3
@@ -73,7 +72,7 @@ fn fly_and_check(mission: Mission) -> audit.Findings {
   }
 }
 
-fn timeline() -> Text { Stderr.bytes.utf8_lossy() }
+fn timeline() -> Text { Stdout.out.utf8_lossy() }
 
 fn check_catalog(mission: Mission, catalog: Catalog, archived: [Int]) {
   for at, wanted in mission.observations {
