@@ -45,7 +45,8 @@ fn ranked_needs(mission: Mission, inventory: Inventory, in_flight: [Span]) -> Li
   for observation in mission.observations {
     parts = observation.calibrations.map(calibration => calibration.packets) + [observation.packets]
     gaps = parts.flat_map(packets => open_gaps(packets, inventory, in_flight))
-    needs.push(Need { priority: observation.priority, size: spans.total_size(gaps), gaps })
+    size = spans.total_size(spans.joined(gaps))  // A calibration may lie inside its observation.
+    needs.push(Need { priority: observation.priority, gaps, size })
   }
 
   needs.sort_by(need => (-need.priority, need.size))

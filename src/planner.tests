@@ -63,3 +63,45 @@ test "a packet is left alone while it's in flight, and asked for again if it nev
   for packet in [0, 2, 4, 5, 6, 7, 8] { inventory.mark_archived(packet) }
   expect plan(mission, 2, inventory, ledger) == [Span(1, 4), Span(9, 10)]
 }
+
+test "a long period's only command isn't wasted on a short calibration" {
+  periods = [period(1000, 20, 1), period(1100, 5, 1)]
+  expect first_plan(mission_with([observation("map", Span(0, 20), 0, [dark])], periods))
+    == [Span(0, 20)]
+}
+
+type Position = Int where 0 <= it < 80
+type Capacity = Int where 1 <= it <= 95
+
+test "the only period completes an observation of the highest priority that it can" (
+  drawn: List<(Position, Position, i32, Bool)>,
+  capacity: Capacity,
+  has_two_commands: Bool,
+) {
+  observations = drawn.map(((a, b, priority, needs_dark)) => {
+    calibrations: List<Calibration> = if needs_dark { [dark] } else { [] }
+    observation("any", Span(min(a, b), max(a, b) + 1), priority, calibrations)
+  })
+
+  possible = observations.filter(one => {
+    if one.calibrations.is_empty() { return one.packets.size() <= capacity }
+    if has_two_commands {
+      one.packets.size() + 5 <= capacity
+    } else {
+      95 - one.packets.start <= capacity
+    }
+  })
+
+  ranges = first_plan(mission_with(observations, [
+    period(1000, capacity, if has_two_commands { 2 } else { 1 }),
+  ]))
+  completed = observations.filter(one => {
+    covers(ranges, one.packets) and (one.calibrations.is_empty() or covers(ranges, dark.packets))
+  })
+
+  expect completed.map(one => one.priority).max() == possible.map(one => one.priority).max()
+}
+
+fn covers(ranges: [Span], packets: Span) -> Bool {
+  ranges.any(range => range.start <= packets.start and packets.end <= range.end)
+}

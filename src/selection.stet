@@ -21,9 +21,18 @@ pub fn Selection.add_all(edit self, gaps: [Span]) -> Bool {
   true
 }
 
-// Adds each gap that fits, and of the others, as much as fits from either end.
+// Adds as much of the gaps as it can. It keeps to their order, unless that would use up the
+// commands on short gaps when long ones would carry more.
 pub fn Selection.add_what_fits(edit self, gaps: [Span]) {
-  if @add_all(gaps) { return }
+  if @add_all(gaps) or @is_full() { return }
+
+  var longest_first = copy self
+  longest_first.add_in_turn(gaps.sorted_by(gap => -gap.size()))
+  @add_in_turn(gaps)
+  if spans.total_size(longest_first.gaps) > spans.total_size(@gaps) { self = longest_first }
+}
+
+fn Selection.add_in_turn(edit self, gaps: [Span]) {
   for gap in gaps {
     if @is_full() { return }
     if @longest_fitting_end(gap) is some(part) { _ = @add_all([part]) }
