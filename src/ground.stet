@@ -31,6 +31,11 @@ fn Records.book(edit self, index: Size, range: Span, now: Seconds) -> Request {
 fn Records.is_missing(self, number: u32) -> Bool { @inventory.is_missing.get(number) == true }
 
 fn Records.mark_archived(edit self, batch: [Packet]) {
+  claim every number, was_missing in old @inventory.is_missing {
+    @inventory.is_missing.get(number)
+      == (was_missing and not batch.any(packet => packet.number == number))
+  }
+
   for packet in batch { @inventory.mark_archived(packet.number) }
 }
 

@@ -8,9 +8,15 @@ import system
 import tasks
 import ./archive { Archive }
 import ./ground { Ground, Records }
+import ./inventory { Inventory }
+import ./link
 import ./mission_clock { Speed }
 import ./mission_file
 import ./playback { Playback }
+
+// Nothing gets around the claims on these two functions.
+claim never uses link.send except [Playback.run_period]
+claim never uses Inventory.mark_archived except [Playback.archive_arrivals]
 
 // Plays back a simulated spacecraft's recorder, and catalogs the observations that were retrieved.
 data Options {

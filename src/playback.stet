@@ -27,6 +27,15 @@ pub fn Playback.run(self) {
 }
 
 fn Playback.run_period(self, index: Size) {
+  // Every command is the request that was just booked, or erases the blocks just found erasable.
+  claim before Link.send_up(command, _) {
+    match command {
+      :play(asked, _, slot) =>
+        last Ground.book returned booked and booked.packets == asked and booked.first_slot == slot
+      :erase(ordered) => last Ground.erasable_blocks returned erasable and erasable == ordered
+    }
+  }
+
   period = @mission.periods[index]
   task = link.spacecraft_task + 1 + index
 
@@ -55,6 +64,11 @@ fn Playback.run_period(self, index: Size) {
 }
 
 fn Playback.archive_arrivals(self, index: Size) {
+  // Packets count as archived only once they're stored.
+  claim before Ground.mark_archived(marked) {
+    last Archive.store(_, stored) returned _ and stored == marked
+  }
+
   var batch = List<Packet>(), damaged = 0, unneeded = 0
   while link.receive() is some(frame) {
     match intact_packet(frame) {
