@@ -1,5 +1,34 @@
 #!/bin/sh
-# Tries the built program, $PROGRAM, in an empty folder.
+# Runs the built program, $PROGRAM, on the example mission, in an empty folder.
 set -eu
 
-"$PROGRAM" --help | grep -q usage
+mission="$(dirname "$0")/../examples/pluto.json"
+
+expect_exit() {
+  expected=$1
+  shift
+  code=0
+  "$@" || code=$?
+  [ "$code" = "$expected" ] || { echo "$*: exited with $code, not $expected" >&2; exit 1; }
+}
+
+# The pace of a playback doesn't change what happens.
+"$PROGRAM" "$mission" fast --timeline > fast.out
+"$PROGRAM" "$mission" paced --timeline --speed 500000 > paced.out
+grep -qx '5 complete, 1 partial, 0 unretrieved' fast.out
+cmp fast.out paced.out
+
+# An archive is never overwritten.
+expect_exit 2 "$PROGRAM" "$mission" fast
+cmp fast/packets.bin paced/packets.bin
+
+# A signal ends a playback in real time, and leaves a catalog.
+"$PROGRAM" "$mission" stopped --timeline --speed 1 > stopped.out &
+pid=$!
+for _ in $(seq 300); do
+  [ -s stopped.out ] && break
+  sleep 0.1
+done
+kill -TERM "$pid"
+expect_exit 143 wait "$pid"
+grep -q unretrieved stopped/catalog.json
