@@ -6,9 +6,13 @@ import ./packets { Packet }
 
 pub type Archive { folder: Path, frames: io.File }
 
-// Fails if the folder has an earlier playback's packets, which may be the only copy of them.
+fn catalog_path(folder: Path) -> Path { "{folder}/catalog.json" }
+
+// Fails if the folder has an earlier playback's packets or catalog, which may be the only copy.
 pub fn Archive.create(folder: Path) -> Archive {
   io.make_folders(folder)
+  if io.exists(catalog_path(folder)) { fail io.error(catalog_path(folder), :exists) }
+
   path: Path = "{folder}/packets.bin"
   frames = io.create_new(path, replacing: none)
   io.sync_parent(path)
@@ -27,5 +31,5 @@ pub fn Archive.store(self, batch: [Packet]) {
 }
 
 pub fn Archive.save_catalog(self, catalog: Catalog) {
-  io.save("{@folder}/catalog.json", json.pretty(json.encode(catalog)) + "\n")
+  io.save(catalog_path(@folder), json.pretty(json.encode(catalog)) + "\n")
 }

@@ -14,3 +14,9 @@ test "stored packets survive a power cut, and a second playback" {
   expect Archive.create("out/pluto") fails io.Error { reason: :exists, .. }
   expect io.read("out/pluto/packets.bin") == first.frame() + second.frame()
 }
+
+test "a file that has the catalog's name isn't overwritten" {
+  io.make_folders("out")
+  io.save("out/catalog.json", "mine")
+  expect Archive.create("out") fails io.Error { reason: :exists, .. }
+}
