@@ -18,3 +18,20 @@
 4. An observation that can be finished, with its calibration, is served before one that can't.
 5. The catalog calls an observation complete only if all of it and all of its calibration are in the
    archive.
+
+## Other rules
+- A period's requests leave exactly one round trip before it starts, and fill its slots in packet
+  order. The light time is constant.
+- A request has had time to be answered when the slot of its last packet ends, rounded up to a
+  second. An answer that's due at the moment of an uplink is taken in first.
+- Packets that are asked for only to bridge two gaps count toward rules 1 and 3 like any others. If
+  they're unwanted or already archived, they aren't stored.
+- "Can be finished" means that what's missing and not in flight fits the remaining periods' total
+  capacity and commands, after the observations that rank higher. It allows for no further losses.
+- Equal priorities go to the observation with the fewest packets left to ask for, and then to the
+  one that's listed first.
+- An observation's calibration is asked for before its own packets, unless the period would then
+  carry less of the two. A calibration that no observation uses comes last of all.
+- Observations and calibrations may share packets, but not names.
+- Each erase order names every erasable block, so it makes up for a lost one. Orders aren't
+  acknowledged, so if the last one is lost, its newest blocks stay on the recorder.
