@@ -24,6 +24,8 @@ fn Records.plan(self, index: Size) -> List<Span> {
 }
 
 fn Records.book(edit self, index: Size, range: Span, now: Seconds) -> Request {
+  claim @ledger.requests == old @ledger.requests + [result]
+
   @ledger.book(index, range, now) catch refusal { panic("the plan broke a rule: {refusal}") }
 }
 
@@ -39,6 +41,10 @@ fn Records.mark_archived(edit self, batch: [Packet]) {
   for packet in batch { @inventory.mark_archived(packet.number) }
 }
 
-fn Records.erasable_blocks(self) -> List<Int> { @inventory.erasable_blocks() }
+fn Records.erasable_blocks(self) -> List<Int> {
+  claim result == @inventory.erasable_blocks()
+
+  @inventory.erasable_blocks()
+}
 
 fn Records.catalog(self) -> Catalog { Catalog(@mission, @inventory) }
