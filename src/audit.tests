@@ -1,7 +1,8 @@
 // Holds a run's timeline against the rules in NOTES.md, using none of the code that keeps them.
-import ./mission { Mission }
+import ./mission { Mission, Observation }
+import ./spans { Span }
 
-data Asked { period: Int, packets: List<Int>, due: Int }
+pub data Asked { period: Int, packets: List<Int>, due: Int }
 
 fn number(word: Str) -> Int { word.to_int() else panic("the timeline has a number here") }
 
@@ -29,10 +30,16 @@ pub fn wanted_packets(mission: Mission) -> List<Int> {
     .filter(packet => listed.any(span => span.start <= packet < span.end))
 }
 
-pub data Findings { archived: List<Int>, erased_blocks: Set<Int> }
+pub data Findings {
+  asked: List<Asked>,
+  archived: List<Int>,
+  archived_at: Map<Int, Int>,
+  erased_blocks: Set<Int>,
+}
 
 pub fn check_timeline(mission: Mission, timeline: Str) -> Findings {
   var asked = List<Asked>(), archived = List<Int>(), erased_blocks = Set<Int>(), now = 0
+  var archived_at = Map<Int, Int>()
   for line in timeline.lines() {
     words = line.words().list()
     if words[0] == "OBSERVATION" { break }  // The catalog follows the timeline.
@@ -55,6 +62,7 @@ pub fn check_timeline(mission: Mission, timeline: Str) -> Findings {
         expect asked.any(request => request.packets.has(packet) and request.due >= now)
         expect not archived.has(packet)
         archived.push(packet)
+        archived_at[packet] = now
       }
       "ordered" => {
         erased_blocks.extend(numbers(words[7]))
@@ -67,7 +75,7 @@ pub fn check_timeline(mission: Mission, timeline: Str) -> Findings {
     }
   }
 
-  Findings { archived, erased_blocks }
+  Findings { asked, archived, archived_at, erased_blocks }
 }
 
 fn check_request(mission: Mission, earlier: [Asked], request: Asked, now: Int) {
@@ -80,4 +88,100 @@ fn check_request(mission: Mission, earlier: [Asked], request: Asked, now: Int) {
   same_period = earlier.filter(other => other.period == request.period) + [request]
   expect same_period.size <= period.commands
   expect same_period.sum(other => other.packets.size) <= period.capacity
+}
+
+// Rule 4, for a playback that ran to its end. Each period has to serve the observations in turn.
+pub fn check_choices(mission: Mission, findings: Findings) {
+  for index, period in mission.periods {
+    remaining = mission.periods[index..].filter(one => one.commands > 0)
+    if period.commands == 0 { continue }
+
+    now = period.start - 2 * mission.light_time
+    last_uplink = remaining[remaining.size - 1].start - 2 * mission.light_time
+    earlier = findings.asked.filter(request => request.period < index)
+    room = Room {
+      capacity: period.capacity,
+      commands: period.commands,
+      in_flight: packets_in(earlier.filter(request => request.due > now)),
+    }
+
+    pooled = Room {
+      capacity: remaining.sum(one => Int(one.capacity)),
+      commands: remaining.sum(one => Int(one.commands)),
+      in_flight: packets_in(earlier.filter(request => request.due > last_uplink)),
+    }
+
+    open = Set.of(wanted_packets(mission).filter(packet => {
+      is_archived = findings.archived_at.get(packet) is some(time) and time <= now
+      not is_archived and not room.in_flight.has(packet)
+    }))
+
+    asked = packets_in(findings.asked.filter(request => request.period == index))
+    check_turns(turns(mission, open, pooled), asked, room)
+  }
+}
+
+fn packets_in(requests: [Asked]) -> Set<Int> {
+  Set.of(requests.flat_map(request => request.packets))
+}
+
+pub data Room { capacity: Int, commands: Int, in_flight: Set<Int> }
+
+// Could these packets all be asked for? The cheapest way is to ask for all from the first to the
+// last, and to spend each further command on skipping a hole, the longest first.
+fn Room.holds(self, packets: [Int]) -> Bool {
+  sorted = packets.sorted()
+  if sorted.is_empty() { return true }
+
+  var size = sorted[sorted.size - 1] - sorted[0] + 1, commands = 1, holes = List<Int>()
+  for at in 1..sorted.size {
+    hole = sorted[at] - sorted[at - 1] - 1
+    if hole <= 0 { continue }
+    if @in_flight.any(packet => sorted[at - 1] < packet < sorted[at]) {
+      size -= hole
+      commands += 1
+    } else {
+      holes.push(hole)
+    }
+  }
+
+  commands <= @commands
+    and size - holes.sorted().last_items(@commands - commands).sum() <= @capacity
+}
+
+// Returns the open packets of the observations that can be finished, by rank, then of those that
+// can't, and then of each calibration.
+fn turns(mission: Mission, open: Set<Int>, pooled: Room) -> List<List<Int>> {
+  var finishable = List<List<Int>>(), others = List<List<Int>>()
+  for observation in mission.observations.sorted_by(
+    one => (-Int(one.priority), needed_by(one, open).size)
+  ) {
+    needed = needed_by(observation, open)
+    if pooled.holds(finishable.flat_map(packets => packets) + needed) {
+      finishable.push(needed)
+    } else {
+      others.push(needed)
+    }
+  }
+
+  finishable + others + mission.calibrations.map(one => within_any([one.packets], open))
+}
+
+fn needed_by(observation: Observation, open: Set<Int>) -> List<Int> {
+  within_any(observation.calibrations.map(one => one.packets) + [observation.packets], open)
+}
+
+fn within_any(parts: [Span], packets: Set<Int>) -> List<Int> {
+  packets.filter(packet => parts.any(part => part.start <= packet < part.end)).keys()
+}
+
+// A packet may be left out only if there's no room for it beside what its own turn and the earlier
+// ones got. What the later ones got is no excuse.
+pub fn check_turns(turns: [List<Int>], asked: Set<Int>, room: Room) {
+  var served = Set<Int>()
+  for packets in turns {
+    served.extend(packets.filter(packet => asked.has(packet)))
+    left_out = packets.filter(packet => not asked.has(packet))
+    expect left_out.filter(packet => room.holds(served.keys() + [packet])) == []
+  }
 }

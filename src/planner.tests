@@ -70,6 +70,28 @@ test "a long period's only command isn't wasted on a short calibration" {
     == [Span(0, 20)]
 }
 
+test "a bridge moves to where it completes an observation, even in a period that's used up" {
+  observations = [
+    observation("ends", Span(0, 3), 3, [Calibration { name: "flat", packets: Span(4, 6) }]),
+    observation("spot", Span(7, 8), 2),
+    observation("between", Span(6, 7), 1),
+  ]
+
+  expect first_plan(mission_with(observations, [period(1000, 7, 2)])) == [Span(0, 3), Span(4, 8)]
+}
+
+test "an observation that surrounds a chosen one goes before one that can't be completed" {
+  observations = [
+    observation("detail", Span(30, 35), 3),
+    observation("spot", Span(75, 76), 2),
+    observation("map", Span(10, 55), 1),
+    observation("endless", Span(76, 95), 0),
+  ]
+
+  expect first_plan(mission_with(observations, [period(1000, 16, 2), period(1100, 40, 2)]))
+    == [Span(20, 35), Span(75, 76)]
+}
+
 type Position = Int where 0 <= it < 80
 type Capacity = Int where 1 <= it <= 95
 

@@ -1,6 +1,6 @@
 // Merges gaps into a few commands. A command asks for one run of packets, so one that covers two
 // gaps also spends capacity on all that lies between them.
-import ./spans { Span }
+import ./spans { Span, max_packets }
 
 // `in_flight` is in order, and no command may reach across it.
 pub data Budget { capacity: Int, commands: Int, in_flight: List<Span> }
@@ -10,7 +10,29 @@ pub type Selection { budget: Budget, gaps: List<Span> = [], pub readonly ranges:
 
 pub fn Selection.new(take budget: Budget) -> Selection { Selection { budget } }
 
-pub fn Selection.is_full(self) -> Bool { spans.total_size(@ranges) == @budget.capacity }
+// Returns true if no packet outside the ranges could be added.
+pub fn Selection.is_full(self) -> Bool { @reach() == @ranges }
+
+// Returns the packets that there's room for, each on its own. Some may be in flight.
+fn Selection.reach(self) -> List<Span> {
+  spare = @budget.capacity - spans.total_size(@ranges)
+  holes = bridges_between(@ranges, @budget)
+
+  // A packet can be anywhere if a command is free, or if a bridge can free one.
+  if (spare > 0 and @ranges.size < @budget.commands) or holes.any(hole => hole.size() < spare) {
+    return [Span(0, max_packets)]
+  }
+
+  // Otherwise a range has to grow, or the longest bridge has to move to the packet's hole.
+  grown = @ranges.flat_map(range => {
+    widest = Span(max(range.start - spare, 0), min(range.end + spare, max_packets))
+    widest.without(@budget.in_flight).filter(part => part.overlaps(range))
+  })
+
+  bridges = @ranges.flat_map(range => range.without(@gaps))
+  longest = bridges.map(bridge => bridge.size()).max() else 0
+  spans.joined(grown + holes.filter(hole => hole.size() <= longest + spare))
+}
 
 // Adds all of the gaps, or else none of them and returns false. None of them may be in flight.
 pub fn Selection.add_all(edit self, gaps: [Span]) -> Bool {
@@ -32,10 +54,13 @@ pub fn Selection.add_what_fits(edit self, gaps: [Span]) {
   if spans.total_size(longest_first.gaps) > spans.total_size(@gaps) { self = longest_first }
 }
 
+// Gaps may overlap. What's already chosen is cut out of each, since its ranges can grow from there.
 fn Selection.add_in_turn(edit self, gaps: [Span]) {
   for gap in gaps {
     if @is_full() { return }
-    if @longest_fitting_end(gap) is some(part) { _ = @add_all([part]) }
+    while gap.without(@gaps).filter_map(part => @longest_fitting_end(part)).first() is some(end) {
+      _ = @add_all([end])
+    }
   }
 }
 
@@ -70,14 +95,20 @@ fn cover(gaps: [Span], budget: Budget) -> List<Span>? {
   excess = gaps.size - budget.commands
   if excess <= 0 { return copy gaps }
 
-  var bridges = List<Span>()
-  for at in 1..gaps.size {
-    bridge = Span(gaps[at - 1].end, gaps[at].start)
-    if spans.overlapping(budget.in_flight, bridge).is_empty() { bridges.push(bridge) }
-  }
-
+  var bridges = bridges_between(gaps, budget)
   if bridges.size < excess { return none }
   bridges.sort_by_int(bridge => bridge.size())
   ranges = spans.joined(gaps + bridges[..excess])
   if spans.total_size(ranges) <= budget.capacity { ranges } else { none }
+}
+
+// Returns the holes between neighbors that a command may reach across.
+fn bridges_between(sorted: [Span], budget: Budget) -> List<Span> {
+  var bridges = List<Span>()
+  for at in 1..sorted.size {
+    bridge = Span(sorted[at - 1].end, sorted[at].start)
+    if spans.overlapping(budget.in_flight, bridge).is_empty() { bridges.push(bridge) }
+  }
+
+  bridges
 }

@@ -1,3 +1,5 @@
+import ./audit { Room, check_turns }
+
 fn selection_of(capacity: Int, commands: Int, in_flight: [Span] = []) -> Selection {
   Selection(Budget { capacity, commands, in_flight })
 }
@@ -67,4 +69,40 @@ test "merging does as well as trying every set of packets" (
   } else {
     expect selection.ranges.is_empty()
   }
+}
+
+// Random gaps seldom tie or surround each other, so these are drawn from a few packets.
+type Position = Int where 0 <= it < 24
+type Length = Int where 1 <= it <= 12
+type Turn = List<(Position, Length)>
+
+fn numbers_in(runs: [Span]) -> List<Int> {
+  runs.flat_map(run => List.filled_by(run.size(), at => run.start + at))
+}
+
+test "a packet is left out only if there's no room for it, and reach knows which" (
+  drawn: List<Turn>,
+  flying: List<Position>,
+  capacity: Position,
+  commands: Commands,
+) {
+  in_flight = spans.joined(flying.first_items(3).map(packet => Span(packet, packet + 1)))
+  turns = drawn.map(
+    turn => turn.flat_map(((start, size)) => Span(start, start + size).without(in_flight))
+  )
+
+  var selection = selection_of(capacity, commands, in_flight)
+  for gaps in turns {
+    selection.add_what_fits(gaps)
+    reach = selection.reach()
+    for packet in numbers_in(Span(0, 40).without(in_flight)) {
+      expect reach.any(part => part.has(packet)) == selection.has_room_for(Span(packet, packet + 1))
+    }
+  }
+
+  check_turns(turns.map(gaps => numbers_in(gaps)), Set.of(numbers_in(selection.ranges)), Room {
+    capacity,
+    commands,
+    in_flight: Set.of(numbers_in(in_flight)),
+  })
 }
