@@ -6,17 +6,26 @@ import ./spans { Span, max_packets }
 pub data Budget { capacity: Int, commands: Int, in_flight: List<Span> }
 
 // The gaps that have been chosen so far, and the ranges that cover them with the fewest packets.
-pub type Selection { budget: Budget, gaps: List<Span> = [], pub readonly ranges: List<Span> = [] }
+pub type Selection {
+  budget: Budget,
+  gaps: List<Span> = [],
+  pub readonly ranges: List<Span> = [],
+  longest_bridge: Size = 0,
+}
+
+data Cover { ranges: List<Span>, longest_bridge: Size }
 
 pub fn Selection.new(take budget: Budget) -> Selection { Selection { budget } }
 
-// Returns true if no packet outside the ranges could be added.
-pub fn Selection.is_full(self) -> Bool { @reach() == @ranges }
+// Returns true if the capacity is spent, and no bridge could move to take in another packet.
+pub fn Selection.is_full(self) -> Bool {
+  spans.total_size(@ranges) == @budget.capacity and @reach() == @ranges
+}
 
 // Returns the packets that there's room for, each on its own. Some may be in flight.
 fn Selection.reach(self) -> List<Span> {
   spare = @budget.capacity - spans.total_size(@ranges)
-  holes = bridges_between(@ranges, @budget)
+  holes = bridgeable(@ranges, @budget).map(at => hole_before(@ranges, at))
 
   // A packet can be anywhere if a command is free, or if a bridge can free one.
   if (spare > 0 and @ranges.size < @budget.commands) or holes.any(hole => hole.size() < spare) {
@@ -29,24 +38,24 @@ fn Selection.reach(self) -> List<Span> {
     widest.without(@budget.in_flight).filter(part => part.overlaps(range))
   })
 
-  bridges = @ranges.flat_map(range => range.without(@gaps))
-  longest = bridges.map(bridge => bridge.size()).max() else 0
-  spans.joined(grown + holes.filter(hole => hole.size() <= longest + spare))
+  spans.joined(grown + holes.filter(hole => hole.size() <= @longest_bridge + spare))
 }
 
 // Adds all of the gaps, or else none of them and returns false. None of them may be in flight.
 pub fn Selection.add_all(edit self, gaps: [Span]) -> Bool {
   if gaps.is_empty() { return true }
   all_gaps = spans.joined(@gaps + gaps)
-  @ranges = cover(all_gaps, @budget) else return false
+  Cover { ranges, longest_bridge } = cover(all_gaps, @budget) else return false
   @gaps = all_gaps
+  @ranges = ranges
+  @longest_bridge = longest_bridge
   true
 }
 
 // Adds as much of the gaps as it can. It keeps to their order, unless that would use up the
 // commands on short gaps when long ones would carry more.
 pub fn Selection.add_what_fits(edit self, gaps: [Span]) {
-  if @add_all(gaps) or @is_full() { return }
+  if @add_all(gaps) or @candidates(gaps).is_empty() { return }
 
   var longest_first = copy self
   longest_first.add_in_turn(gaps.sorted_by(gap => -gap.size()))
@@ -54,27 +63,40 @@ pub fn Selection.add_what_fits(edit self, gaps: [Span]) {
   if spans.total_size(longest_first.gaps) > spans.total_size(@gaps) { self = longest_first }
 }
 
-// Gaps may overlap. What's already chosen is cut out of each, since its ranges can grow from there.
+// Adds as much of each gap as still fits. Trying a gap costs a whole cover, and a lossy link leaves
+// tens of thousands of them. So each round drops those that are out of reach, and then adds as many
+// of the next ones as fit together.
 fn Selection.add_in_turn(edit self, gaps: [Span]) {
-  for gap in gaps {
-    if @is_full() { return }
-    while gap.without(@gaps).filter_map(part => @longest_fitting_end(part)).first() is some(end) {
-      _ = @add_all([end])
+  var left = @candidates(gaps)
+  while left.first() is some(first) {
+    count = largest_size(left.size, size => @has_room_for(left[..size]))
+    if count > 0 {
+      _ = @add_all(left[..count])
+    } else if @longest_fitting_end(first) is some(part) {
+      _ = @add_all([part])
+    } else {
+      left.remove(0)
     }
+
+    left = @candidates(left)
   }
 }
 
-fn Selection.longest_fitting_end(self, gap: Span) -> Span? {
-  head = largest_size(gap.size(), size => @has_room_for(Span(gap.start, gap.start + size)))
-  if head == gap.size() { return gap }
+// Gaps may overlap. What's already chosen is cut out of each, since its ranges can grow from there.
+fn Selection.candidates(self, gaps: [Span]) -> List<Span> {
+  reach = @reach()
+  gaps.flat_map(gap => gap.without(@gaps)).filter(gap => gap.overlaps_any(reach))
+}
 
-  tail = largest_size(gap.size(), size => @has_room_for(Span(gap.end - size, gap.end)))
+fn Selection.longest_fitting_end(self, gap: Span) -> Span? {
+  head = largest_size(gap.size(), size => @has_room_for([Span(gap.start, gap.start + size)]))
+  tail = largest_size(gap.size(), size => @has_room_for([Span(gap.end - size, gap.end)]))
   if tail > head { return Span(gap.end - tail, gap.end) }
   if head > 0 { Span(gap.start, gap.start + head) } else { none }
 }
 
-fn Selection.has_room_for(self, gap: Span) -> Bool {
-  cover(spans.joined(@gaps + [gap]), @budget) is not none
+fn Selection.has_room_for(self, gaps: [Span]) -> Bool {
+  cover(spans.joined(@gaps + gaps), @budget) is not none
 }
 
 // Returns the largest size up to `limit` that fits, or 0. If a size fits, smaller ones have to.
@@ -90,25 +112,40 @@ fn largest_size(limit: Int, fits: fn(Int) -> Bool) -> Int {
 
 // Returns the smallest ranges that cover the gaps, or none if there are none within the budget.
 // Each bridge between neighbors saves one command, so it builds the shortest bridges.
-fn cover(gaps: [Span], budget: Budget) -> List<Span>? {
+fn cover(gaps: [Span], budget: Budget) -> Cover? {
   if spans.total_size(gaps) > budget.capacity { return none }
   excess = gaps.size - budget.commands
-  if excess <= 0 { return copy gaps }
+  if excess <= 0 { return Cover { ranges: gaps, longest_bridge: 0 } }
 
-  var bridges = bridges_between(gaps, budget)
-  if bridges.size < excess { return none }
-  bridges.sort_by_int(bridge => bridge.size())
-  ranges = spans.joined(gaps + bridges[..excess])
-  if spans.total_size(ranges) <= budget.capacity { ranges } else { none }
+  var shortest_first = bridgeable(gaps, budget)
+  if shortest_first.size < excess { return none }
+  shortest_first.sort_by_int(at => gaps[at].start - gaps[at - 1].end)
+
+  var is_bridged = List.filled(gaps.size, false)
+  for at in shortest_first[..excess] { is_bridged[at] = true }
+  ranges = bridged(gaps, is_bridged)
+  if spans.total_size(ranges) > budget.capacity { return none }
+  Cover { ranges, longest_bridge: hole_before(gaps, shortest_first[excess - 1]).size() }
 }
 
-// Returns the holes between neighbors that a command may reach across.
-fn bridges_between(sorted: [Span], budget: Budget) -> List<Span> {
-  var bridges = List<Span>()
+fn hole_before(sorted: [Span], at: Int) -> Span { Span(sorted[at - 1].end, sorted[at].start) }
+
+// Returns the positions of the spans that one command could join to the span before them.
+fn bridgeable(sorted: [Span], budget: Budget) -> List<Int> {
+  var positions = List<Int>()
   for at in 1..sorted.size {
-    bridge = Span(sorted[at - 1].end, sorted[at].start)
-    if spans.overlapping(budget.in_flight, bridge).is_empty() { bridges.push(bridge) }
+    if not hole_before(sorted, at).overlaps_any(budget.in_flight) { positions.push(at) }
   }
 
-  bridges
+  positions
+}
+
+// Joins each gap that's marked to the one before it.
+fn bridged(gaps: [Span], is_bridged: [Bool]) -> List<Span> {
+  var ranges = List<Span>()
+  for at, gap in gaps {
+    if is_bridged[at] { ranges[ranges.size - 1].end = gap.end } else { ranges.push(gap) }
+  }
+
+  ranges
 }

@@ -96,7 +96,8 @@ test "a packet is left out only if there's no room for it, and reach knows which
     selection.add_what_fits(gaps)
     reach = selection.reach()
     for packet in numbers_in(Span(0, 40).without(in_flight)) {
-      expect reach.any(part => part.has(packet)) == selection.has_room_for(Span(packet, packet + 1))
+      expect reach.any(part => part.has(packet))
+        == selection.has_room_for([Span(packet, packet + 1)])
     }
   }
 

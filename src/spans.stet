@@ -53,9 +53,14 @@ expect joined([Span(9, 10), Span(2, 3), Span(0, 5), Span(5, 8)]) == [Span(0, 8),
 pub fn total_size(spans: [Span]) -> Int { spans.sum(span => span.size()) }
 
 // Returns those of `sorted` that overlap `span`.
-pub fn overlapping(sorted: [Span], span: Span) -> [Span] {
+fn overlapping(sorted: [Span], span: Span) -> [Span] {
   rest = sorted[sorted.partition_point(other => other.end <= span.start)..]
   rest[..rest.partition_point(other => other.start < span.end)]
+}
+
+pub fn Span.overlaps_any(self, sorted: [Span]) -> Bool {
+  sorted.get(sorted.partition_point(other => other.end <= @start)) is some(next)
+    and next.start < @end
 }
 
 // Returns the parts of this span that are in none of `sorted`.
