@@ -26,6 +26,15 @@ pub fn Archive.store(self, batch: [Packet]) {
     io.File.add returned _ and after io.File.add(_, _) returned _ { io.File.sync returned _ }
   }
 
+  // The batch's frames are written once, to the archive's file, and it's that file that is synced.
+  claim io.File.add.calls.size <= 1
+  claim before io.File.add(file, bytes) {
+    identical(file, @frames) and bytes == batch.flat_map(packet => packet.frame())
+  }
+
+  claim before io.File.sync(file) { identical(file, @frames) }
+  claim never uses files except [io.File.add, io.File.sync]
+
   @frames.add(batch.flat_map(packet => packet.frame()))
   @frames.sync()
 }

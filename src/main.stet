@@ -14,9 +14,11 @@ import ./mission_clock { Speed }
 import ./mission_file
 import ./playback { Playback }
 
-// Nothing gets around the claims on these two functions.
+// Nothing gets around the claims on these functions.
 claim never uses link.send except [Playback.run_period]
 claim never uses Inventory.mark_archived except [Playback.archive_arrivals]
+claim never uses Archive.store except [Playback.archive_arrivals]
+claim never uses files except [files.read, Archive.create, Archive.store, Archive.save_catalog]
 
 // Plays back a simulated spacecraft's recorder, and catalogs the observations that were retrieved.
 data Options {

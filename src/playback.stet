@@ -63,7 +63,17 @@ fn Playback.run_period(self, index: Size) {
   MissionClock.fall_asleep(task)
 }
 
+spec fn has_arrived(packet: Packet) -> Bool {
+  (any link.receive returned some(frame) { intact_packet(frame) == packet })
+    and Ground.is_missing(packet.number) returned true
+}
+
 fn Playback.archive_arrivals(self, index: Size) {
+  // Only what arrived intact, and was still missing, is stored.
+  claim before Archive.store(archive, stored) {
+    identical(archive, @archive) and every packet in stored { has_arrived(packet) }
+  }
+
   // Packets count as archived only once they're stored.
   claim before Ground.mark_archived(marked) {
     last Archive.store(_, stored) returned _ and stored == marked
