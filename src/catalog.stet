@@ -30,10 +30,13 @@ spec fn has_none(inventory: Inventory, packets: Span) -> Bool {
   every packet in packets.start..packets.end { inventory.is_missing.get(packet) == true }
 }
 
+spec fn is_complete(observation: Observation, inventory: Inventory) -> Bool {
+  has_all(inventory, observation.packets)
+    and every calibration in observation.calibrations { has_all(inventory, calibration.packets) }
+}
+
 fn status_of(observation: Observation, inventory: Inventory) -> Status {
-  claim (result is :complete)
-    == (has_all(inventory, observation.packets)
-      and every calibration in observation.calibrations { has_all(inventory, calibration.packets) })
+  claim (result is :complete) == is_complete(observation, inventory)
   claim (result is :unretrieved) == has_none(inventory, observation.packets)
 
   is_missing = inventory.is_missing[observation.packets.start..observation.packets.end]
@@ -44,6 +47,10 @@ fn status_of(observation: Observation, inventory: Inventory) -> Status {
 }
 
 fn entry_for(observation: Observation, inventory: Inventory) -> Entry {
+  claim result.name == observation.name
+  claim (result.status is :complete) == is_complete(observation, inventory)
+  claim (result.status is :unretrieved) == has_none(inventory, observation.packets)
+
   gaps = inventory.gaps(observation.packets)
   Entry {
     name: observation.name,
@@ -58,6 +65,22 @@ fn entry_for(observation: Observation, inventory: Inventory) -> Entry {
 }
 
 pub fn Catalog.new(mission: Mission, inventory: Inventory) -> Catalog {
+  claim result.observations.size == mission.observations.size
+  claim every at, observation in mission.observations {
+    entry = result.observations[at]
+    entry.name == observation.name
+      and (entry.status is :complete) == is_complete(observation, inventory)
+      and (entry.status is :unretrieved) == has_none(inventory, observation.packets)
+  }
+
+  claim result.calibrations.size == mission.calibrations.size
+  claim every at, calibration in mission.calibrations {
+    entry = result.calibrations[at]
+    entry.name == calibration.name
+      and (entry.status is :complete) == has_all(inventory, calibration.packets)
+      and (entry.status is :unretrieved) == has_none(inventory, calibration.packets)
+  }
+
   Catalog {
     observations: mission.observations.map(observation => entry_for(observation, inventory)),
     // A calibration is listed like an observation that needs no calibration of its own.

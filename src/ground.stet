@@ -1,17 +1,34 @@
 // What the ground knows, which the periods' tasks share.
 import ./catalog { Catalog }
-import ./inventory { Inventory }
+import ./inventory { Inventory, is_wanted, needs }
 import ./ledger { Ledger, Request }
 import ./mission { Mission, Seconds }
 import ./packets { Packet }
 import ./planner
-import ./spans { Span }
+import ./spans { Span, max_packets }
 
-pub type Records { mission: Mission, inventory: Inventory, ledger: Ledger }
+pub type Records {
+  mission: Mission,
+  inventory: Inventory,
+  ledger: Ledger,
+  archived: ProofOnly<List<Packet>> = proof_only([]),  // Every batch that's been stored.
+}
+  // A wanted packet is missing until it's been stored.
+  claim @inventory.is_missing.size == @mission.recorder.packets
+    and @inventory.block_size == @mission.recorder.packets_per_block
+    and every number, is_missing in @inventory.is_missing {
+      is_missing == (is_wanted(@mission, number) and not is_among(number, @archived))
+    }
+
+spec fn is_among(number: Int, batch: [Packet]) -> Bool {
+  any packet in batch { packet.number == number }
+}
 
 pub shared port Ground = Records { plan, book, is_missing, mark_archived, erasable_blocks, catalog }
 
 pub fn Records.new(mission: Mission) -> Records {
+  claim identical(result.mission, mission) and result.archived.is_empty()
+
   Records {
     mission,
     inventory: Inventory(mission),
@@ -30,21 +47,51 @@ fn Records.book(edit self, index: Size, range: Span, now: Seconds) -> Request {
 }
 
 // Damage could get past a checksum, so a frame's number may not be on the recorder.
-fn Records.is_missing(self, number: u32) -> Bool { @inventory.is_missing.get(number) == true }
+fn Records.is_missing(self, number: u32) -> Bool {
+  claim result
+    == (number < @mission.recorder.packets
+      and is_wanted(@mission, number)
+      and not is_among(number, @archived))
+
+  @inventory.is_missing.get(number) == true
+}
 
 fn Records.mark_archived(edit self, batch: [Packet]) {
+  claim @archived == old @archived + batch
   claim every number, was_missing in old @inventory.is_missing {
     @inventory.is_missing.get(number)
       == (was_missing and not batch.any(packet => packet.number == number))
   }
 
   for packet in batch { @inventory.mark_archived(packet.number) }
+  @archived = proof_only(@archived + batch)
 }
 
 fn Records.erasable_blocks(self) -> List<Int> {
   claim result == @inventory.erasable_blocks()
 
+  // Erasing these blocks loses nothing that the mission lists.
+  claim every number in 0..@mission.recorder.packets {
+    if is_wanted(@mission, number) and result.has(number / @mission.recorder.packets_per_block) {
+      is_among(number, @archived)
+    }
+  }
+
   @inventory.erasable_blocks()
 }
 
-fn Records.catalog(self) -> Catalog { Catalog(@mission, @inventory) }
+fn Records.catalog(self) -> Catalog {
+  claim result == Catalog(@mission, @inventory)
+
+  // Nobody is told that an observation is complete while a packet that it needs hasn't been stored.
+  claim result.observations.size == @mission.observations.size
+  claim every at, observation in @mission.observations {
+    if result.observations[at].status is :complete {
+      every number in 0..max_packets {
+        if needs(observation, number) { is_among(number, @archived) }
+      }
+    }
+  }
+
+  Catalog(@mission, @inventory)
+}

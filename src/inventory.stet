@@ -1,14 +1,20 @@
 // Keeps track of the wanted packets that aren't in the archive yet, and so of which blocks of the
 // recorder may be erased.
-import ./mission { Mission, PacketCount }
+import ./mission { Mission, Observation, PacketCount }
 import ./spans { Span }
 
 pub type Inventory { pub readonly is_missing: List<Bool>, pub readonly block_size: PacketCount }
 
+// Is the packet part of the observation, or of its calibration?
+pub spec fn needs(observation: Observation, packet: Int) -> Bool {
+  observation.packets.start <= packet < observation.packets.end
+    or any calibration in observation.calibrations {
+      calibration.packets.start <= packet < calibration.packets.end
+    }
+}
+
 pub spec fn is_wanted(mission: Mission, packet: Int) -> Bool {
-  (any observation in mission.observations {
-    observation.packets.start <= packet < observation.packets.end
-  })
+  (any observation in mission.observations { needs(observation, packet) })
     or any calibration in mission.calibrations {
       calibration.packets.start <= packet < calibration.packets.end
     }
@@ -22,9 +28,16 @@ pub fn Inventory.new(mission: Mission) -> Inventory {
   }
 
   var is_missing = List.filled(mission.recorder.packets, false)
-  for observation in mission.observations { mark(edit is_missing, observation.packets) }
+  for observation in mission.observations { mark_needs(edit is_missing, observation) }
   for calibration in mission.calibrations { mark(edit is_missing, calibration.packets) }
   Inventory { is_missing, block_size: mission.recorder.packets_per_block }
+}
+
+fn mark_needs(edit flags: [Bool], observation: Observation) {
+  claim every at in 0..flags.size { flags[at] == ((old flags)[at] or needs(observation, at)) }
+
+  mark(edit flags, observation.packets)
+  for calibration in observation.calibrations { mark(edit flags, calibration.packets) }
 }
 
 fn mark(edit flags: [Bool], span: Span) {

@@ -24,3 +24,10 @@ test "gaps are the runs of wanted packets that aren't archived" {
   expect inventory.gaps(Span(0, 95)) == [Span(19, 20), Span(21, 25), Span(27, 31), Span(94, 95)]
   expect inventory.gaps(Span(22, 28)) == [Span(22, 25), Span(27, 28)]
 }
+
+test "an observation's calibration is wanted, even if the mission doesn't list it on its own" {
+  dark = Calibration { name: "dark", packets: Span(94, 95) }
+  mission = mission_with([observation("map", Span(19, 31), calibrations: [dark])])
+  expect Inventory(Mission { ..mission, calibrations: [] }).gaps(Span(0, 95))
+    == [Span(19, 31), Span(94, 95)]
+}
