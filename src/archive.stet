@@ -40,5 +40,11 @@ pub fn Archive.store(self, batch: [Packet]) {
 }
 
 pub fn Archive.save_catalog(self, catalog: Catalog) {
+  claim before io.save(path, text, _) {
+    path == catalog_path(@folder) and json.means(text, catalog)
+  }
+
+  claim if succeeds { io.save returned _ }
+
   io.save(catalog_path(@folder), json.pretty(json.encode(catalog)) + "\n")
 }

@@ -99,13 +99,34 @@ pub fn Catalog.new(mission: Mission, inventory: Inventory) -> Catalog {
 
 // Lists the observations for people to read, with the complete ones first.
 pub fn Catalog.summary(self) -> Text {
-  var rows: List<List<Text>> = [["OBSERVATION", "STATUS", "PACKETS", "LACKS CALIBRATION"]]
-  for entry in @observations.sorted_by(entry => Int(entry.status)) {
-    lacks = entry.incomplete_calibrations.join(", ")
-    rows.push([entry.name, entry.status.name, "{entry.archived}/{entry.packets}", lacks])
-  }
+  claim before unicode.format_table(cells, _) { cells.size > 0 and cells[1..] == @rows() }
 
+  heading: List<Text> = ["OBSERVATION", "STATUS", "PACKETS", "LACKS CALIBRATION"]
+  rows = [heading] + @rows()
   totals =
     Status.all.map(status => "{@observations.count(entry => entry.status == status)} {status.name}")
   "{unicode.format_table(rows, [:left, :left, :right, :left])}\n{totals.join(", ")}\n"
+}
+
+fn Catalog.rows(self) -> List<List<Text>> {
+  claim result.size == @observations.size
+  claim every row in result {
+    any entry in @observations { shows(row, entry) }
+  }
+
+  claim every entry in @observations {
+    any row in result { shows(row, entry) }
+  }
+
+  @observations.sorted_by(entry => Int(entry.status)).map(entry => entry.row())
+}
+
+spec fn shows(row: [Text], entry: Entry) -> Bool {
+  row.get(0) == entry.name and row.get(1) == entry.status.name
+}
+
+fn Entry.row(self) -> List<Text> {
+  claim shows(result, self)
+
+  [@name, @status.name, "{@archived}/{@packets}", @incomplete_calibrations.join(", ")]
 }

@@ -7,6 +7,7 @@ import sockets
 import system
 import tasks
 import ./archive { Archive }
+import ./catalog { Catalog }
 import ./ground { Ground, Records }
 import ./inventory { Inventory }
 import ./link
@@ -18,6 +19,7 @@ import ./playback { Playback }
 claim never uses link.send except [Playback.run_period]
 claim never uses Inventory.mark_archived except [Playback.archive_arrivals]
 claim never uses Archive.store except [Playback.archive_arrivals]
+claim never uses Archive.save_catalog except [play_and_catalog]
 claim never uses files except [files.read, Archive.create, Archive.store, Archive.save_catalog]
 
 // Plays back a simulated spacecraft's recorder, and catalogs the observations that were retrieved.
@@ -57,6 +59,17 @@ fn play_until_signal(playback: Playback) -> u8 {
 
 // A playback that stops early still gets a catalog, and one that can't be saved is still printed.
 fn play_and_catalog(playback: Playback) -> u8 {
+  // What's saved and printed is the ground's catalog, as it stands once the playback is over.
+  claim before Records.new(mission) { identical(mission, playback.mission) }
+  claim before Records.catalog(_) { play_until_signal returned _ }
+  claim before Archive.save_catalog(_, saved) {
+    last Records.catalog returned made and made == saved
+  }
+
+  claim before Catalog.summary(shown) { last Records.catalog returned made and made == shown }
+  claim any Catalog.summary(_) returned text { io.write_stdout(text) called }
+  claim Archive.save_catalog called
+
   with Ground = Records(playback.mission) {
     var exit_code = play_until_signal(playback)
     catalog = Ground.catalog()

@@ -7,6 +7,7 @@ import server/scenarios {
 }
 import ./audit
 import ./catalog { Catalog, Gap }
+import ./packets
 import ./spacecraft
 
 // The second period's requests leave before the first one's are answered.
@@ -107,6 +108,23 @@ test "whatever fails, the packets of every block that was ordered erased are on 
     frames =
       archived.flat_map(number => spacecraft.recorded_packet(mission.recorder, u32(number)).frame())
     expect (read_file_bytes("out/packets.bin") else []).starts_with(frames)
+  })
+}
+
+test "whatever fails, a catalog that's saved or printed counts only packets that are on disk"
+    with scenarios {
+  with_tool(() => {
+    printed = simulate(() => run_command("mission.json out")).stdout
+    power_loss()
+
+    frames = read_file_bytes("out/packets.bin") else []
+    on_disk = frames.chunks(16).filter_map(frame => packets.intact_packet(frame)?.number)
+    has_map = List.filled_by(25, number => u32(number)).all(number => on_disk.has(number))
+    expect has_map or not printed.contains("1 complete")
+    if saved_catalog() is some(saved) {
+      expect has_map or saved.observations[0].status is not :complete
+      expect (saved.observations + saved.calibrations).sum(entry => entry.archived) <= on_disk.size
+    }
   })
 }
 
