@@ -1,7 +1,7 @@
 // Keeps track of the wanted packets that aren't in the archive yet, and so of which blocks of the
 // recorder may be erased.
 import ./mission { Mission, Observation, PacketCount }
-import ./spans { Span }
+import ./spans { Span, covers }
 
 pub type Inventory { pub readonly is_missing: List<Bool>, pub readonly block_size: PacketCount }
 
@@ -58,6 +58,9 @@ pub fn Inventory.mark_archived(edit self, packet: Size) {
 // Returns the runs of missing packets in `span`, in order.
 pub fn Inventory.gaps(self, span: Span) -> List<Span> {
   claim result.is_empty() == every packet in span.start..span.end { not @is_missing[packet] }
+  claim every packet: Int {
+    covers(result, packet) == (span.has(packet) and @is_missing.get(packet) == true)
+  }
 
   var gaps = List<Span>()
   for packet in span.start..span.end {

@@ -1,7 +1,7 @@
 // The record of every request. Whatever the planner proposes, only a request that keeps the rules
 // below can be booked here.
 import ./mission { Period, Seconds }
-import ./spans { Span }
+import ./spans { Span, are_apart, covers }
 
 // One command, which asks for `packets` to fill consecutive slots of the period with that index.
 // Its whole answer has arrived by `due`, or never will.
@@ -75,7 +75,14 @@ pub fn Ledger.book(edit self, index: Size, packets: Span, now: Seconds) -> Reque
   booked
 }
 
+pub spec fn is_in_flight(ledger: Ledger, packet: Int, time: Int) -> Bool {
+  any request in ledger.requests { request.due > time and request.packets.has(packet) }
+}
+
 // Returns the packets whose requests could still be answered after `time`, in order.
 pub fn Ledger.in_flight(self, time: Seconds) -> List<Span> {
+  claim are_apart(result)
+  claim every packet: Int { covers(result, packet) == is_in_flight(self, packet, time) }
+
   spans.joined(@requests.filter(request => request.due > time).map(request => request.packets))
 }

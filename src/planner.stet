@@ -4,7 +4,7 @@ import ./inventory { Inventory }
 import ./ledger { Ledger }
 import ./mission { Mission }
 import ./selection { Budget, Selection }
-import ./spans { Span }
+import ./spans { Span, are_apart, covers }
 
 // What an observation still has to ask for. Its calibration comes first, since any part of the
 // observation needs that.
@@ -41,6 +41,8 @@ pub fn plan(mission: Mission, index: Size, inventory: Inventory, ledger: Ledger)
 
 // Puts the highest priority first, and among equals, the one that's closest to being complete.
 fn ranked_needs(mission: Mission, inventory: Inventory, in_flight: [Span]) -> List<Need> {
+  proved require are_apart(in_flight)
+
   var needs = List<Need>()
   for observation in mission.observations {
     parts = observation.calibrations.map(calibration => calibration.packets) + [observation.packets]
@@ -54,6 +56,14 @@ fn ranked_needs(mission: Mission, inventory: Inventory, in_flight: [Span]) -> Li
 }
 
 fn open_gaps(packets: Span, inventory: Inventory, in_flight: [Span]) -> List<Span> {
+  proved require are_apart(in_flight)
+  claim every packet: Int {
+    covers(result, packet)
+      == (packets.has(packet)
+        and inventory.is_missing.get(packet) == true
+        and not covers(in_flight, packet))
+  }
+
   packets.without(in_flight).flat_map(part => inventory.gaps(part))
 }
 

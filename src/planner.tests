@@ -118,12 +118,13 @@ test "the only period completes an observation of the highest priority that it c
     period(1000, capacity, if has_two_commands { 2 } else { 1 }),
   ]))
   completed = observations.filter(one => {
-    covers(ranges, one.packets) and (one.calibrations.is_empty() or covers(ranges, dark.packets))
+    asks_for(ranges, one.packets)
+      and (one.calibrations.is_empty() or asks_for(ranges, dark.packets))
   })
 
   expect completed.map(one => one.priority).max() == possible.map(one => one.priority).max()
 }
 
-fn covers(ranges: [Span], packets: Span) -> Bool {
+fn asks_for(ranges: [Span], packets: Span) -> Bool {
   ranges.any(range => range.start <= packets.start and packets.end <= range.end)
 }

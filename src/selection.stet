@@ -1,21 +1,51 @@
 // Merges gaps into a few commands. A command asks for one run of packets, so one that covers two
 // gaps also spends capacity on all that lies between them.
-import ./spans { Span, max_packets }
+import ./spans { Span, are_apart, covers, max_packets }
 
 // `in_flight` is in order, and no command may reach across it.
-pub data Budget { capacity: Int, commands: Int, in_flight: List<Span> }
+pub data Budget { capacity: Size, commands: Size, in_flight: List<Span> }
 
 // The gaps that have been chosen so far, and the ranges that cover them with the fewest packets.
 pub type Selection {
-  budget: Budget,
-  gaps: List<Span> = [],
+  pub readonly budget: Budget,
+  pub readonly gaps: List<Span> = [],
   pub readonly ranges: List<Span> = [],
   longest_bridge: Size = 0,
+}
+  claim are_apart(@budget.in_flight) and are_apart(@gaps)
+  claim is_cover(@ranges, @gaps, @budget)
+
+// The ranges ask for every gap within the budget, and their bridges cross nothing that's in flight.
+pub spec fn is_cover(ranges: [Span], gaps: [Span], budget: Budget) -> Bool {
+  are_apart(ranges)
+    and ranges.size <= budget.commands
+    and ranges.sum(range => range.size()) <= budget.capacity
+    and (every packet: Int {
+      if covers(gaps, packet) { covers(ranges, packet) }
+    })
+    and every packet: Int {
+      if covers(ranges, packet) and covers(budget.in_flight, packet) { covers(gaps, packet) }
+    }
+}
+
+// All that was chosen still is, and anything new was offered.
+pub spec fn grows_by(earlier: Selection, later: Selection, offered: [Span]) -> Bool {
+  later.budget == earlier.budget
+    and (every packet: Int {
+      if covers(earlier.gaps, packet) { covers(later.gaps, packet) }
+    })
+    and every packet: Int {
+      if covers(later.gaps, packet) { covers(earlier.gaps, packet) or covers(offered, packet) }
+    }
 }
 
 data Cover { ranges: List<Span>, longest_bridge: Size }
 
-pub fn Selection.new(take budget: Budget) -> Selection { Selection { budget } }
+pub fn Selection.new(take budget: Budget) -> Selection {
+  proved require are_apart(budget.in_flight)
+
+  Selection { budget }
+}
 
 // Returns true if the capacity is spent, and no bridge could move to take in another packet.
 pub fn Selection.is_full(self) -> Bool {
@@ -24,6 +54,8 @@ pub fn Selection.is_full(self) -> Bool {
 
 // Returns the packets that there's room for, each on its own. Some may be in flight.
 fn Selection.reach(self) -> List<Span> {
+  claim are_apart(result)
+
   spare = @budget.capacity - spans.total_size(@ranges)
   holes = bridgeable(@ranges, @budget).map(at => hole_before(@ranges, at))
 
@@ -43,6 +75,15 @@ fn Selection.reach(self) -> List<Span> {
 
 // Adds all of the gaps, or else none of them and returns false. None of them may be in flight.
 pub fn Selection.add_all(edit self, gaps: [Span]) -> Bool {
+  claim grows_by(old self, self, gaps)
+  claim if result {
+    every packet: Int {
+      if covers(gaps, packet) { covers(@gaps, packet) }
+    }
+  } else {
+    self == old self
+  }
+
   if gaps.is_empty() { return true }
   all_gaps = spans.joined(@gaps + gaps)
   Cover { ranges, longest_bridge } = cover(all_gaps, @budget) else return false
@@ -55,6 +96,8 @@ pub fn Selection.add_all(edit self, gaps: [Span]) -> Bool {
 // Adds as much of the gaps as it can. It keeps to their order, unless that would use up the
 // commands on short gaps when long ones would carry more.
 pub fn Selection.add_what_fits(edit self, gaps: [Span]) {
+  claim grows_by(old self, self, gaps)
+
   if @add_all(gaps) or @candidates(gaps).is_empty() { return }
 
   var longest_first = copy self
@@ -67,8 +110,15 @@ pub fn Selection.add_what_fits(edit self, gaps: [Span]) {
 // tens of thousands of them. So each round drops those that are out of reach, and then adds as many
 // of the next ones as fit together.
 fn Selection.add_in_turn(edit self, gaps: [Span]) {
+  claim grows_by(old self, self, gaps)
+
   var left = @candidates(gaps)
   while left.first() is some(first) {
+    invariant grows_by(old self, self, gaps)
+    invariant every packet: Int {
+      if covers(left, packet) { covers(gaps, packet) }
+    }
+
     count = largest_size(left.size, size => @has_room_for(left[..size]))
     if count > 0 {
       _ = @add_all(left[..count])
@@ -84,11 +134,22 @@ fn Selection.add_in_turn(edit self, gaps: [Span]) {
 
 // Gaps may overlap. What's already chosen is cut out of each, since its ranges can grow from there.
 fn Selection.candidates(self, gaps: [Span]) -> List<Span> {
+  claim every packet: Int {
+    if covers(result, packet) { covers(gaps, packet) }
+  }
+
   reach = @reach()
-  gaps.flat_map(gap => gap.without(@gaps)).filter(gap => gap.overlaps_any(reach))
+  unchosen = gaps.flat_map(gap => gap.without(@gaps))
+  prove every packet: Int {
+    if covers(unchosen, packet) { covers(gaps, packet) }
+  }
+
+  unchosen.filter(gap => gap.overlaps_any(reach))
 }
 
 fn Selection.longest_fitting_end(self, gap: Span) -> Span? {
+  claim if result is some(part) { gap.start <= part.start and part.end <= gap.end }
+
   head = largest_size(gap.size(), size => @has_room_for([Span(gap.start, gap.start + size)]))
   tail = largest_size(gap.size(), size => @has_room_for([Span(gap.end - size, gap.end)]))
   if tail > head { return Span(gap.end - tail, gap.end) }
@@ -113,6 +174,9 @@ fn largest_size(limit: Int, fits: fn(Int) -> Bool) -> Int {
 // Returns the smallest ranges that cover the gaps, or none if there are none within the budget.
 // Each bridge between neighbors saves one command, so it builds the shortest bridges.
 fn cover(gaps: [Span], budget: Budget) -> Cover? {
+  proved require are_apart(gaps), are_apart(budget.in_flight)
+  claim if result is some(found) { is_cover(found.ranges, gaps, budget) }
+
   if spans.total_size(gaps) > budget.capacity { return none }
   excess = gaps.size - budget.commands
   if excess <= 0 { return Cover { ranges: gaps, longest_bridge: 0 } }
@@ -122,7 +186,16 @@ fn cover(gaps: [Span], budget: Budget) -> Cover? {
   shortest_first.sort_by_int(at => gaps[at].start - gaps[at - 1].end)
 
   var is_bridged = List.filled(gaps.size, false)
-  for at in shortest_first[..excess] { is_bridged[at] = true }
+  for built in 0..excess {
+    invariant is_bridged.size == gaps.size and is_bridged.count(flag => flag) == built
+    invariant every later in built..excess { not is_bridged[shortest_first[later]] }
+    invariant every at, flag in is_bridged {
+      if flag { can_bridge(gaps, at, budget) }
+    }
+
+    is_bridged[shortest_first[built]] = true
+  }
+
   ranges = bridged(gaps, is_bridged)
   if spans.total_size(ranges) > budget.capacity { return none }
   Cover { ranges, longest_bridge: hole_before(gaps, shortest_first[excess - 1]).size() }
@@ -130,20 +203,69 @@ fn cover(gaps: [Span], budget: Budget) -> Cover? {
 
 fn hole_before(sorted: [Span], at: Int) -> Span { Span(sorted[at - 1].end, sorted[at].start) }
 
+spec fn can_bridge(sorted: [Span], at: Int, budget: Budget) -> Bool {
+  1 <= at < sorted.size and every packet in sorted[at - 1].end..sorted[at].start {
+    not covers(budget.in_flight, packet)
+  }
+}
+
 // Returns the positions of the spans that one command could join to the span before them.
 fn bridgeable(sorted: [Span], budget: Budget) -> List<Int> {
+  proved require are_apart(budget.in_flight)
+  claim every later in 0..result.size {
+    every earlier in 0..later { result[earlier] != result[later] }
+  }
+
+  claim every at in result { can_bridge(sorted, at, budget) }
+
   var positions = List<Int>()
   for at in 1..sorted.size {
+    invariant every position in positions { position < at }
+
     if not hole_before(sorted, at).overlaps_any(budget.in_flight) { positions.push(at) }
   }
 
   positions
 }
 
+spec fn is_on_bridge(gaps: [Span], is_bridged: [Bool], packet: Int) -> Bool {
+  any at in 1..gaps.size {
+    is_bridged.get(at) == true and gaps[at - 1].end <= packet < gaps[at].start
+  }
+}
+
 // Joins each gap that's marked to the one before it.
 fn bridged(gaps: [Span], is_bridged: [Bool]) -> List<Span> {
+  proved require are_apart(gaps), is_bridged.size == gaps.size
+  claim are_apart(result)
+  claim result.size == gaps.size - is_bridged.count(flag => flag)
+  claim every packet: Int {
+    if covers(gaps, packet) { covers(result, packet) }
+  }
+
+  claim every packet: Int {
+    if covers(result, packet) {
+      covers(gaps, packet) or is_on_bridge(gaps, is_bridged, packet)
+    }
+  }
+
   var ranges = List<Span>()
   for at, gap in gaps {
+    invariant are_apart(ranges) and ranges.size == at - is_bridged[..at].count(flag => flag)
+    invariant if at > 0 {
+      ranges.size > 0 and ranges[ranges.size - 1].end == gaps[at - 1].end
+    }
+
+    invariant every packet: Int {
+      if covers(gaps[..at], packet) { covers(ranges, packet) }
+    }
+
+    invariant every packet: Int {
+      if covers(ranges, packet) {
+        covers(gaps, packet) or is_on_bridge(gaps, is_bridged, packet)
+      }
+    }
+
     if is_bridged[at] { ranges[ranges.size - 1].end = gap.end } else { ranges.push(gap) }
   }
 

@@ -1,6 +1,6 @@
 import ./audit { Room, check_turns }
 
-fn selection_of(capacity: Int, commands: Int, in_flight: [Span] = []) -> Selection {
+fn selection_of(capacity: Size, commands: Size, in_flight: [Span] = []) -> Selection {
   Selection(Budget { capacity, commands, in_flight })
 }
 

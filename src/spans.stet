@@ -29,9 +29,25 @@ pub Span is Shown {
 
 expect "{Span(3, 4)} {Span(3, 10)}" == "3 3-9"
 
+pub spec fn covers(spans: [Span], number: Int) -> Bool {
+  any span in spans { span.start <= number < span.end }
+}
+
+// The spans are in order, and don't touch.
+pub spec fn are_apart(spans: [Span]) -> Bool {
+  every later in 0..spans.size {
+    every earlier in 0..later { spans[earlier].end < spans[later].start }
+  }
+}
+
 // Adds a span that starts no earlier than the last one, and joins the two if they touch.
 pub fn append(edit sorted: List<Span>, span: Span) {
+  proved require are_apart(sorted), every other in sorted { other.start <= span.start }
   claim not sorted.is_empty()
+  claim are_apart(sorted) and every other in sorted { other.start <= span.start }
+  claim every number: Int {
+    covers(sorted, number) == (covers(old sorted, number) or span.has(number))
+  }
 
   if sorted.last() is some(last) and span.start <= last.end {
     sorted[sorted.size - 1] = Span(last.start, max(last.end, span.end))
@@ -42,6 +58,9 @@ pub fn append(edit sorted: List<Span>, span: Span) {
 
 // Returns the same numbers as spans that are in order and don't touch.
 pub fn joined(take spans: List<Span>) -> List<Span> {
+  claim are_apart(result)
+  claim every number: Int { covers(result, number) == covers(old spans, number) }
+
   spans.sort_by(span => span.start)
   var sorted = List<Span>()
   for span in spans { append(edit sorted, span) }
@@ -54,19 +73,37 @@ pub fn total_size(spans: [Span]) -> Int { spans.sum(span => span.size()) }
 
 // Returns those of `sorted` that overlap `span`.
 fn overlapping(sorted: [Span], span: Span) -> [Span] {
+  proved require are_apart(sorted)
+  claim are_apart(result) and every other in result { other.overlaps(span) }
+  claim every number in span.start..span.end { covers(result, number) == covers(sorted, number) }
+
   rest = sorted[sorted.partition_point(other => other.end <= span.start)..]
   rest[..rest.partition_point(other => other.start < span.end)]
 }
 
 pub fn Span.overlaps_any(self, sorted: [Span]) -> Bool {
+  proved require are_apart(sorted)
+  claim result == any other in sorted { other.overlaps(self) }
+
   sorted.get(sorted.partition_point(other => other.end <= @start)) is some(next)
     and next.start < @end
 }
 
 // Returns the parts of this span that are in none of `sorted`.
 pub fn Span.without(self, sorted: [Span]) -> List<Span> {
+  proved require are_apart(sorted)
+  claim every number: Int {
+    covers(result, number) == (@has(number) and not covers(sorted, number))
+  }
+
   var parts = List<Span>(), start = @start
-  for hole in overlapping(sorted, self) {
+  holes = overlapping(sorted, self)
+  for at, hole in holes {
+    invariant start == if at == 0 { @start } else { holes[at - 1].end }
+    invariant every number: Int {
+      covers(parts, number) == (@has(number) and number < start and not covers(holes, number))
+    }
+
     if start < hole.start { parts.push(Span(start, hole.start)) }
     start = hole.end
   }
