@@ -1,11 +1,11 @@
 // What the ground knows, which the periods' tasks share.
 import ./catalog { Catalog }
 import ./inventory { Inventory, is_wanted, needs }
-import ./ledger { Ledger, Request }
+import ./ledger { Ledger, Request, is_in_time }
 import ./mission { Mission, Seconds }
 import ./packets { Packet }
 import ./planner
-import ./spans { Span, max_packets }
+import ./spans { max_packets }
 
 pub type Records {
   mission: Mission,
@@ -13,6 +13,8 @@ pub type Records {
   ledger: Ledger,
   archived: ProofOnly<List<Packet>> = proof_only([]),  // Every batch that's been stored.
 }
+  claim @ledger.light_time == @mission.light_time and @ledger.periods == @mission.periods
+
   // A wanted packet is missing until it's been stored.
   claim @inventory.is_missing.size == @mission.recorder.packets
     and @inventory.block_size == @mission.recorder.packets_per_block
@@ -24,7 +26,7 @@ spec fn is_among(number: Int, batch: [Packet]) -> Bool {
   any packet in batch { packet.number == number }
 }
 
-pub shared port Ground = Records { plan, book, is_missing, mark_archived, erasable_blocks, catalog }
+pub shared port Ground = Records { book, is_missing, mark_archived, erasable_blocks, catalog }
 
 pub fn Records.new(mission: Mission) -> Records {
   claim identical(result.mission, mission) and result.archived.is_empty()
@@ -36,14 +38,19 @@ pub fn Records.new(mission: Mission) -> Records {
   }
 }
 
-fn Records.plan(self, index: Size) -> List<Span> {
-  planner.plan(@mission, index, @inventory, @ledger)
-}
+// Plans the period with this index, and books its requests.
+fn Records.book(edit self, index: Size, now: Seconds) -> List<Request> {
+  // Whatever has been booked or archived so far, the ledger accepts a plan that's made in time.
+  claim if is_in_time(old @ledger, index, now) { Ledger.book_all never failed }
 
-fn Records.book(edit self, index: Size, range: Span, now: Seconds) -> Request {
-  claim @ledger.requests == old @ledger.requests + [result]
+  claim @ledger.requests == old @ledger.requests + result
+  claim every request in result { request.period == index and request.sent == now }
+  claim last planner.plan returned ranges and result.map(request => request.packets) == ranges
 
-  @ledger.book(index, range, now) catch refusal { panic("the plan broke a rule: {refusal}") }
+  ranges = planner.plan(@mission, index, now, @inventory, @ledger)
+  @ledger.book_all(index, ranges, now) catch refusal {
+    panic("a period's uplink is on time: {refusal}")
+  }
 }
 
 // Damage could get past a checksum, so a frame's number may not be on the recorder.

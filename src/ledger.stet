@@ -7,10 +7,14 @@ import ./spans { Span, are_apart, covers }
 // Its whole answer has arrived by `due`, or never will.
 pub data Request { packets: Span, period: Size, first_slot: Size, sent: Seconds, due: Seconds }
 
+// What a period can still be asked for.
+pub data Room { capacity: Size, commands: Size }
+
 pub type Ledger {
   pub readonly light_time: Seconds,
   pub readonly periods: List<Period>,
   pub readonly requests: List<Request> = [],
+  pub readonly rooms: List<Room>,  // One for each period.
 }
   // A packet isn't asked for again until the earlier answer is due.
   claim every later in 0..@requests.size {
@@ -32,12 +36,36 @@ pub type Ledger {
       )
   }
 
+  // Requests take a period's slots in turn, so no two share one.
+  claim every later in 0..@requests.size {
+    every earlier in 0..later {
+      if @requests[earlier].period == @requests[later].period {
+        end_slot(@requests[earlier]) <= @requests[later].first_slot
+      }
+    }
+  }
+
+  claim @rooms.size == @periods.size and every request in @requests {
+    request.period < @periods.size
+      and end_slot(request) <= @periods[request.period].capacity - @rooms[request.period].capacity
+  }
+
   // No period is asked for more than it can carry, or by more commands than it allows.
   claim every index, period in @periods {
     @requests.sum(request => if request.period == index { request.packets.size() } else { 0 })
         <= period.capacity
       and @requests.count(request => request.period == index) <= period.commands
   }
+
+  // A period's room is exactly what its requests have left.
+  claim @rooms.size == @periods.size and every index, period in @periods {
+    @requests.sum(request => if request.period == index { request.packets.size() } else { 0 })
+        == period.capacity - @rooms[index].capacity
+      and @requests.count(request => request.period == index)
+        == period.commands - @rooms[index].commands
+  }
+
+spec fn end_slot(request: Request) -> Int { request.first_slot + request.packets.size() }
 
 spec fn share_a_packet(a: Span, b: Span) -> Bool { max(a.start, b.start) < min(a.end, b.end) }
 
@@ -48,30 +76,106 @@ spec fn has_carried(period: Period, packets: Int, time: Int) -> Bool {
 pub type Refusal = too_late | too_many_commands | over_capacity | still_in_flight
 
 pub fn Ledger.new(light_time: Seconds, periods: [Period]) -> Ledger {
-  Ledger { light_time, periods }
+  claim result.light_time == light_time and result.periods == periods and result.requests.is_empty()
+
+  rooms = periods.map(period => Room { capacity: period.capacity, commands: period.commands })
+  Ledger { light_time, periods, rooms }
 }
 
-pub fn Ledger.book(edit self, index: Size, packets: Span, now: Seconds) -> Request {
+// The period has room for all of these ranges, and none of their packets is in flight.
+pub spec fn can_book(ledger: Ledger, index: Int, ranges: [Span], now: Int) -> Bool {
+  ledger.rooms.get(index) is some(room)
+    and are_apart(ranges)
+    and ranges.size <= room.commands
+    and ranges.sum(range => range.size()) <= room.capacity
+    and every packet: Int {
+      if covers(ranges, packet) { not is_in_flight(ledger, packet, now) }
+    }
+}
+
+pub spec fn is_in_time(ledger: Ledger, index: Int, now: Int) -> Bool {
+  ledger.periods.get(index) is some(period) and now + 2 * ledger.light_time <= period.start
+}
+
+// Books a request for each range, in order.
+pub fn Ledger.book_all(edit self, index: Size, ranges: [Span], now: Seconds) -> List<Request> {
+  claim @light_time == old @light_time and @periods == old @periods
+  claim if can_book(old self, index, ranges, now) and is_in_time(old self, index, now) { succeeds }
+  claim if succeeds {
+    @requests == old @requests + result
+      and result.size == ranges.size
+      and every at, request in result {
+        request.packets == ranges[at] and request.period == index and request.sent == now
+      }
+  }
+
+  var booked = List<Request>()
+  for at, range in ranges {
+    invariant @light_time == old @light_time and @periods == old @periods
+    invariant @requests == old @requests + booked and booked.size == at
+    invariant every done, request in booked {
+      request.packets == ranges[done] and request.period == index and request.sent == now
+    }
+
+    invariant if index < @periods.size {
+      @rooms[index].commands == (old @rooms)[index].commands - at
+        and @rooms[index].capacity
+          == (old @rooms)[index].capacity - ranges[..at].sum(one => one.size())
+    }
+
+    prove if can_book(old self, index, ranges, now) {
+      ranges[..at].sum(one => one.size()) + range.size() <= ranges.sum(one => one.size())
+    }
+
+    prove if can_book(old self, index, ranges, now) {
+      every packet in range.start..range.end { not is_in_flight(self, packet, now) }
+    }
+
+    booked.push(@book(index, range, now))
+  }
+
+  booked
+}
+
+fn Ledger.book(edit self, index: Size, packets: Span, now: Seconds) -> Request {
   claim @requests == if succeeds { old @requests + [result] } else { old @requests }
   claim if succeeds {
     result.packets == packets and result.period == index and result.sent == now
   }
 
-  period = @periods[index]
-  commands = @requests.count(request => request.period == index)
-  first_slot =
-    @requests.sum(request => if request.period == index { request.packets.size() } else { 0 })
+  claim @light_time == old @light_time and @periods == old @periods
+  claim if succeeds {
+    @rooms[index].commands == (old @rooms)[index].commands - 1
+      and @rooms[index].capacity == (old @rooms)[index].capacity - packets.size()
+  }
 
+  // A request that keeps the rules is never refused.
+  claim succeeds
+    == (is_in_time(old self, index, now)
+      and (old @rooms)[index].commands > 0
+      and packets.size() <= (old @rooms)[index].capacity
+      and every packet in packets.start..packets.end { not is_in_flight(old self, packet, now) })
+
+  period = @periods[index]
+  room = @rooms[index]
   if now + 2 * @light_time > period.start { fail Refusal.too_late }
-  if commands >= period.commands { fail Refusal.too_many_commands }
-  if first_slot + packets.size() > period.capacity { fail Refusal.over_capacity }
+  if room.commands == 0 { fail Refusal.too_many_commands }
+  if packets.size() > room.capacity { fail Refusal.over_capacity }
   if @requests.any(request => request.due > now and request.packets.overlaps(packets)) {
+    prove every request in @requests {
+      if request.due > now and request.packets.overlaps(packets) {
+        is_in_flight(self, max(request.packets.start, packets.start), now)
+      }
+    }
+
     fail Refusal.still_in_flight
   }
 
+  first_slot = period.capacity - room.capacity
   due = period.time_after(first_slot + packets.size())
   booked = Request { packets, period: index, first_slot, sent: now, due }
   @requests.push(booked)
+  @rooms[index] = Room { capacity: room.capacity - packets.size(), commands: room.commands - 1 }
   booked
 }
 

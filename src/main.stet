@@ -17,6 +17,8 @@ import ./playback { Playback }
 
 // Nothing gets around the claims on these functions.
 claim never uses link.send except [Playback.run_period]
+claim never uses link.Space.send_up except [Playback.run_period]
+claim never uses Records.book except [Playback.run_period]
 claim never uses Inventory.mark_archived except [Playback.archive_arrivals]
 claim never uses Archive.store except [Playback.archive_arrivals]
 claim never uses Archive.save_catalog except [play_and_catalog]

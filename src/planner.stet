@@ -1,8 +1,8 @@
 // Chooses what to ask for in a listening period. It takes it that whatever is in flight will
 // arrive, and leaves any losses to the plans for later periods.
 import ./inventory { Inventory }
-import ./ledger { Ledger }
-import ./mission { Mission }
+import ./ledger { Ledger, Room, can_book }
+import ./mission { Mission, Seconds }
 import ./selection { Budget, Selection }
 import ./spans { Span, are_apart, covers }
 
@@ -10,17 +10,27 @@ import ./spans { Span, are_apart, covers }
 // observation needs that.
 type Need { priority: Int, gaps: List<Span>, size: Int }
 
-// Returns the ranges to request for the period with this index, at its uplink time.
-pub fn plan(mission: Mission, index: Size, inventory: Inventory, ledger: Ledger) -> List<Span> {
-  period = mission.periods[index]
-  if period.commands == 0 { return [] }
+// Returns the ranges to request for the period with this index, whose uplink is now.
+pub fn plan(
+  mission: Mission,
+  index: Size,
+  now: Seconds,
+  inventory: Inventory,
+  ledger: Ledger,
+) -> List<Span> {
+  claim can_book(ledger, index, result, now)
 
-  in_flight = ledger.in_flight(mission.uplink_time(period))
-  var selection =
-    Selection(Budget { capacity: period.capacity, commands: period.commands, in_flight })
+  room = ledger.rooms[index]
+  if room.commands == 0 { return [] }
+
+  in_flight = ledger.in_flight(now)
+  var selection = Selection(Budget { capacity: room.capacity, commands: room.commands, in_flight })
   var outlook = Selection(remaining_budget(mission, index, ledger))
   var out_of_reach = List<Need>()
   for need in ranked_needs(mission, inventory, in_flight) {
+    invariant keeps_clear(selection, room, in_flight)
+    invariant every other in out_of_reach { avoids(other.gaps, in_flight) }
+
     if selection.is_full() { return selection.ranges }
     if outlook.add_all(need.gaps) {
       selection.add_what_fits(need.gaps)
@@ -29,19 +39,39 @@ pub fn plan(mission: Mission, index: Size, inventory: Inventory, ledger: Ledger)
     }
   }
 
-  for need in out_of_reach { selection.add_what_fits(need.gaps) }
+  for need in out_of_reach {
+    invariant keeps_clear(selection, room, in_flight)
+
+    selection.add_what_fits(need.gaps)
+  }
 
   // Only a calibration that no observation uses can add anything here.
   for calibration in mission.calibrations {
+    invariant keeps_clear(selection, room, in_flight)
+
     selection.add_what_fits(open_gaps(calibration.packets, inventory, in_flight))
   }
 
   selection.ranges
 }
 
+spec fn avoids(gaps: [Span], in_flight: [Span]) -> Bool {
+  every packet: Int {
+    if covers(gaps, packet) { not covers(in_flight, packet) }
+  }
+}
+
+spec fn keeps_clear(selection: Selection, room: Room, in_flight: [Span]) -> Bool {
+  selection.budget.capacity == room.capacity
+    and selection.budget.commands == room.commands
+    and selection.budget.in_flight == in_flight
+    and avoids(selection.gaps, in_flight)
+}
+
 // Puts the highest priority first, and among equals, the one that's closest to being complete.
 fn ranked_needs(mission: Mission, inventory: Inventory, in_flight: [Span]) -> List<Need> {
   proved require are_apart(in_flight)
+  claim every need in result { avoids(need.gaps, in_flight) }
 
   var needs = List<Need>()
   for observation in mission.observations {
@@ -70,6 +100,8 @@ fn open_gaps(packets: Span, inventory: Inventory, in_flight: [Span]) -> List<Spa
 // Pools this period with all the later ones. That's exact for the last period. Before it, it's
 // hopeful, since packets get lost and a range that's split between periods takes a command in each.
 fn remaining_budget(mission: Mission, index: Size, ledger: Ledger) -> Budget {
+  claim are_apart(result.in_flight)
+
   periods = mission.periods[index..].filter(period => period.commands > 0)
   last = periods.last() else panic("the period that's being planned allows a command")
   Budget {

@@ -4,7 +4,7 @@ import ./samples { mission_with, observation, period }
 const dark = Calibration { name: "dark", packets: Span(90, 95) }
 
 fn first_plan(mission: Mission) -> List<Span> {
-  plan(mission, 0, Inventory(mission), Ledger(mission.light_time, mission.periods))
+  plan(mission, 0, 0, Inventory(mission), Ledger(mission.light_time, mission.periods))
 }
 
 test "an observation that can be completed goes before a more important one that can't" {
@@ -56,12 +56,12 @@ test "a packet is left alone while it's in flight, and asked for again if it nev
   periods = [period(1000, 10, 2), period(2099, 10, 2), period(2199, 10, 2)]
   mission = mission_with([observation("a", Span(0, 15))], periods)
   var inventory = Inventory(mission), ledger = Ledger(mission.light_time, periods)
-  _ = ledger.book(0, Span(0, 10), 0)
-  expect plan(mission, 1, inventory, ledger) == [Span(10, 15)]
+  _ = ledger.book_all(0, [Span(0, 10)], 0)
+  expect plan(mission, 1, 1099, inventory, ledger) == [Span(10, 15)]
 
-  _ = ledger.book(1, Span(10, 15), 1099)
+  _ = ledger.book_all(1, [Span(10, 15)], 1099)
   for packet in [0, 2, 4, 5, 6, 7, 8] { inventory.mark_archived(packet) }
-  expect plan(mission, 2, inventory, ledger) == [Span(1, 4), Span(9, 10)]
+  expect plan(mission, 2, 1199, inventory, ledger) == [Span(1, 4), Span(9, 10)]
 }
 
 test "a long period's only command isn't wasted on a short calibration" {

@@ -27,25 +27,41 @@ pub fn Playback.run(self) {
 }
 
 fn Playback.run_period(self, index: Size) {
-  // Every command is the request that was just booked, or erases the blocks just found erasable.
+  // The period's requests are booked once, at the clock's time.
+  claim Ground.book.calls.size <= 1
+  claim before Ground.book(booked_index, now) {
+    booked_index == index and last MissionClock.now returned now
+  }
+
+  // The nth command is the nth request, with its own period and slots, and it leaves before the
+  // task next sleeps. Any command after those erases the blocks just found erasable.
   claim before Link.send_up(command, _) {
-    match command {
-      :play(asked, _, slot) =>
-        last Ground.book returned booked and booked.packets == asked and booked.first_slot == slot
-      :erase(ordered) => last Ground.erasable_blocks returned erasable and erasable == ordered
+    last Ground.book returned booked and match command {
+      :play(asked, period, slot) => booked.get(Link.send_up.calls.size) is some(request)
+        and request.packets == asked
+        and request.first_slot == slot
+        and @mission.periods.get(index) == period
+        and sleep_until.calls.size == 1
+      :erase(ordered) => Link.send_up.calls.size == booked.size
+        and last Ground.erasable_blocks returned erasable
+        and erasable == ordered
     }
+  }
+
+  // No request is left unsent.
+  claim if succeeds {
+    last Ground.book returned booked and Link.send_up.calls.size >= booked.size
   }
 
   period = @mission.periods[index]
   task = link.spacecraft_task + 1 + index
 
   sleep_until(task, @mission.uplink_time(period))
-  requests = Ground.plan(index).map(range => {
-    request = Ground.book(index, range, MissionClock.now())
+  requests = Ground.book(index, MissionClock.now())
+  for request in requests {
     link.send(:play(request.packets, period, request.first_slot))
     @report(index, "requested {request.packets}, due {time_text(request.due)}")
-    request
-  })
+  }
 
   for request in requests {
     sleep_until(task, request.due)
