@@ -1,6 +1,10 @@
 # Notes
 
 ## Open questions
+- Should a near miss get what's left before a hopeless observation does? Here they both "can't be
+  finished", and go by priority. But before the last period that verdict is a guess, since it pools
+  the periods. An observation that it accepted may turn out not to fit, and one that it put off may
+  then lack just the packet that a hopeless one took.
 - Do erase orders count among "the few commands allowed"? Here they don't. A period's limit is on
   its requests, and one erase order follows each period. Otherwise a busy schedule would never free
   any memory.
@@ -27,7 +31,10 @@
 - Packets that are asked for only to bridge two gaps count toward rules 1 and 3 like any others. If
   they're unwanted or already archived, they aren't stored.
 - "Can be finished" means that what's missing and not in flight fits the remaining periods' total
-  capacity and commands, after the observations that rank higher. It allows for no further losses.
+  capacity and commands, after the finishable observations that rank higher. It allows for no
+  further losses, and for no bridge across a packet that's still in flight at the last uplink.
+- "Served before" means that a packet is left out only if it wouldn't fit beside what its own
+  observation, and those that go before it, were given in that period.
 - Equal priorities go to the observation with the fewest packets left to ask for, and then to the
   one that's listed first.
 - An observation's calibration is asked for before its own packets, unless the period would then

@@ -1,8 +1,8 @@
 // Chooses what to ask for in a listening period. It takes it that whatever is in flight will
 // arrive, and leaves any losses to the plans for later periods.
-import ./inventory { Inventory }
-import ./ledger { Ledger, Room, can_book }
-import ./mission { Mission, Seconds }
+import ./inventory { Inventory, needs }
+import ./ledger { Ledger, can_book, is_in_flight }
+import ./mission { Mission, Observation, Seconds }
 import ./selection { Budget, Selection }
 import ./spans { Span, are_apart, covers }
 
@@ -18,20 +18,87 @@ pub fn plan(
   inventory: Inventory,
   ledger: Ledger,
 ) -> List<Span> {
+  proved require ledger.periods == mission.periods
   claim can_book(ledger, index, result, now)
+
+  // The first turn goes only to observations that can be finished, and it keeps all that it chose.
+  claim ledger.rooms[index].commands == 0
+    or last serve_finishable returned turn
+      and turn.outlook.budget == remaining_budget(mission, index, ledger)
+      and every packet: Int {
+        if covers(turn.selection.gaps, packet) {
+          covers(result, packet) and any observation in mission.observations {
+            needs(observation, packet)
+              and finishes(turn.outlook.ranges, observation, inventory, ledger, now)
+          }
+        }
+      }
 
   room = ledger.rooms[index]
   if room.commands == 0 { return [] }
 
   in_flight = ledger.in_flight(now)
-  var selection = Selection(Budget { capacity: room.capacity, commands: room.commands, in_flight })
-  var outlook = Selection(remaining_budget(mission, index, ledger))
-  var out_of_reach = List<Need>()
-  for need in ranked_needs(mission, inventory, in_flight) {
-    invariant keeps_clear(selection, room, in_flight)
-    invariant every other in out_of_reach { avoids(other.gaps, in_flight) }
+  first = serve_finishable(
+    ranked_needs(mission, inventory, in_flight),
+    Budget { capacity: room.capacity, commands: room.commands, in_flight },
+    remaining_budget(mission, index, ledger),
+  )
 
-    if selection.is_full() { return selection.ranges }
+  if first.selection.is_full() { return first.selection.ranges }
+
+  spec served = first.selection
+  var selection = first.selection
+  for need in first.out_of_reach {
+    invariant builds_on(selection, served)
+
+    selection.add_what_fits(need.gaps)
+  }
+
+  // Only a calibration that no observation uses can add anything here.
+  for calibration in mission.calibrations {
+    invariant builds_on(selection, served)
+
+    selection.add_what_fits(open_gaps(calibration.packets, inventory, in_flight))
+  }
+
+  selection.ranges
+}
+
+// With what's archived or in flight, these ranges make up the observation and its calibration.
+spec fn finishes(
+  ranges: [Span],
+  observation: Observation,
+  inventory: Inventory,
+  ledger: Ledger,
+  now: Int,
+) -> Bool {
+  every packet: Int {
+    if needs(observation, packet) and inventory.is_missing.get(packet) == true {
+      is_in_flight(ledger, packet, now) or covers(ranges, packet)
+    }
+  }
+}
+
+// `outlook` is a way to finish the observations that `selection` serves, in the remaining periods.
+data FirstTurn { selection: Selection, outlook: Selection, out_of_reach: List<Need> }
+
+fn serve_finishable(ranked: [Need], take budget: Budget, take remaining: Budget) -> FirstTurn {
+  proved require are_apart(budget.in_flight), are_apart(remaining.in_flight)
+  claim result.selection.budget == old budget and result.outlook.budget == old remaining
+  claim serves_only(result.selection, ranked, result.outlook)
+  claim every need in result.out_of_reach { ranked.has(need) }
+
+  // Unless the period fills up first, each observation is either served or found not to fit.
+  claim result.selection.is_full() or every need in ranked { had_its_turn(need, result.outlook) }
+
+  var selection = Selection(budget), outlook = Selection(remaining), out_of_reach = List<Need>()
+  for at, need in ranked {
+    invariant selection.budget == old budget and outlook.budget == old remaining
+    invariant serves_only(selection, ranked, outlook)
+    invariant every other in out_of_reach { ranked.has(other) }
+    invariant every other in ranked[..at] { had_its_turn(other, outlook) }
+
+    if selection.is_full() { break }
     if outlook.add_all(need.gaps) {
       selection.add_what_fits(need.gaps)
     } else {
@@ -39,20 +106,26 @@ pub fn plan(
     }
   }
 
-  for need in out_of_reach {
-    invariant keeps_clear(selection, room, in_flight)
+  FirstTurn { selection, outlook, out_of_reach }
+}
 
-    selection.add_what_fits(need.gaps)
+spec fn includes(outlook: Selection, need: Need) -> Bool {
+  every packet: Int {
+    if covers(need.gaps, packet) { covers(outlook.gaps, packet) }
   }
+}
 
-  // Only a calibration that no observation uses can add anything here.
-  for calibration in mission.calibrations {
-    invariant keeps_clear(selection, room, in_flight)
+spec fn had_its_turn(need: Need, outlook: Selection) -> Bool {
+  (includes(outlook, need) and Selection.add_what_fits(_, need.gaps) called)
+    or Selection.add_all(_, need.gaps) returned false
+}
 
-    selection.add_what_fits(open_gaps(calibration.packets, inventory, in_flight))
+spec fn serves_only(selection: Selection, ranked: [Need], outlook: Selection) -> Bool {
+  every packet: Int {
+    if covers(selection.gaps, packet) {
+      any need in ranked { covers(need.gaps, packet) and includes(outlook, need) }
+    }
   }
-
-  selection.ranges
 }
 
 spec fn avoids(gaps: [Span], in_flight: [Span]) -> Bool {
@@ -61,28 +134,69 @@ spec fn avoids(gaps: [Span], in_flight: [Span]) -> Bool {
   }
 }
 
-spec fn keeps_clear(selection: Selection, room: Room, in_flight: [Span]) -> Bool {
-  selection.budget.capacity == room.capacity
-    and selection.budget.commands == room.commands
-    and selection.budget.in_flight == in_flight
-    and avoids(selection.gaps, in_flight)
+spec fn builds_on(later: Selection, earlier: Selection) -> Bool {
+  later.budget == earlier.budget
+    and avoids(later.gaps, later.budget.in_flight)
+    and every packet: Int {
+      if covers(earlier.gaps, packet) { covers(later.gaps, packet) }
+    }
+}
+
+spec fn is_need_of(
+  need: Need,
+  observation: Observation,
+  inventory: Inventory,
+  in_flight: [Span],
+) -> Bool {
+  need.priority == observation.priority and every packet: Int {
+    covers(need.gaps, packet)
+      == (needs(observation, packet)
+        and inventory.is_missing.get(packet) == true
+        and not covers(in_flight, packet))
+  }
 }
 
 // Puts the highest priority first, and among equals, the one that's closest to being complete.
 fn ranked_needs(mission: Mission, inventory: Inventory, in_flight: [Span]) -> List<Need> {
   proved require are_apart(in_flight)
-  claim every need in result { avoids(need.gaps, in_flight) }
-
-  var needs = List<Need>()
-  for observation in mission.observations {
-    parts = observation.calibrations.map(calibration => calibration.packets) + [observation.packets]
-    gaps = parts.flat_map(packets => open_gaps(packets, inventory, in_flight))
-    size = spans.total_size(spans.joined(gaps))  // A calibration may lie inside its observation.
-    needs.push(Need { priority: observation.priority, gaps, size })
+  claim every need in result {
+    any observation in mission.observations { is_need_of(need, observation, inventory, in_flight) }
   }
 
-  needs.sort_by(need => (-need.priority, need.size))
-  needs
+  claim every observation in mission.observations {
+    any need in result { is_need_of(need, observation, inventory, in_flight) }
+  }
+
+  claim every at in 1..result.size { result[at - 1].priority >= result[at].priority }
+
+  var ranked = mission.observations.map(observation => need_of(observation, inventory, in_flight))
+  ranked.sort_by(need => (-need.priority, need.size))
+  ranked
+}
+
+fn need_of(observation: Observation, inventory: Inventory, in_flight: [Span]) -> Need {
+  proved require are_apart(in_flight)
+  claim is_need_of(result, observation, inventory, in_flight)
+
+  calibration_gaps = observation.calibrations.flat_map(
+    calibration => open_gaps(calibration.packets, inventory, in_flight)
+  )
+  prove every packet: Int {
+    covers(calibration_gaps, packet)
+      == ((any calibration in observation.calibrations { calibration.packets.has(packet) })
+        and inventory.is_missing.get(packet) == true
+        and not covers(in_flight, packet))
+  }
+
+  own_gaps = open_gaps(observation.packets, inventory, in_flight)
+  prove every packet: Int {
+    covers(calibration_gaps + own_gaps, packet)
+      == (covers(calibration_gaps, packet) or covers(own_gaps, packet))
+  }
+
+  gaps = calibration_gaps + own_gaps
+  size = spans.total_size(spans.joined(gaps))  // A calibration may lie inside its observation.
+  Need { priority: observation.priority, gaps, size }
 }
 
 fn open_gaps(packets: Span, inventory: Inventory, in_flight: [Span]) -> List<Span> {
@@ -101,6 +215,9 @@ fn open_gaps(packets: Span, inventory: Inventory, in_flight: [Span]) -> List<Spa
 // hopeful, since packets get lost and a range that's split between periods takes a command in each.
 fn remaining_budget(mission: Mission, index: Size, ledger: Ledger) -> Budget {
   claim are_apart(result.in_flight)
+  claim result.commands == mission.periods[index..].sum(period => period.commands)
+  claim result.capacity
+    == mission.periods[index..].sum(period => if period.commands > 0 { period.capacity } else { 0 })
 
   periods = mission.periods[index..].filter(period => period.commands > 0)
   last = periods.last() else panic("the period that's being planned allows a command")

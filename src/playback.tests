@@ -3,7 +3,7 @@ import system { FakeDisk, FakeStdout }
 import ./audit { check_choices, check_timeline, wanted_packets }
 import ./catalog { Catalog, Status }
 import ./ground { Records }
-import ./mission { Calibration, Chance, Observation, Period, Simulation }
+import ./mission { Calibration, Chance, Observation, Period, Recorder, Simulation }
 import ./samples { mission_with, observation, period }
 import ./spans { Span }
 
@@ -108,6 +108,37 @@ test "with time to spare, everything is retrieved and every block is freed" (
   findings = fly_and_check(Mission { ..mission, simulation: faults(seed, :noisy) })
   expect findings.archived.sorted() == wanted_packets(mission)
   expect findings.erased_blocks.size == 10
+}
+
+// Flies a mission in clear weather, and returns which observations it completed.
+fn completed(mission: Mission, folder: Path) -> List<Bool> {
+  playback = Playback {
+    mission,
+    archive: Archive.create(folder),
+    speed: none,
+    shows_timeline: false,
+  }
+
+  with Ground = Records(mission) {
+    playback.run()
+    Ground.catalog().observations.map(entry => entry.status is :complete)
+  }
+}
+
+// Over several periods, "can be finished" is a guess, and this doesn't hold. See NOTES.md.
+test "in the only period, a hopeless observation costs no other one its completion" (
+  drawn: List<Drawn>,
+  pass: Pass,
+) {
+  observations = observations_of(drawn)
+  mission = mission_with(observations, periods_of([pass]))
+  recorder = Recorder { ..mission.recorder, packets: 250 }
+  alone = completed(Mission { ..mission, recorder }, "alone")
+
+  hopeless = observation("hopeless", Span(95, 250), 9)
+  beside =
+    completed(Mission { ..mission, recorder, observations: observations + [hopeless] }, "beside")
+  expect beside == alone + [false]
 }
 
 test "several periods have requests in flight at once, however their tasks are scheduled" {
