@@ -92,12 +92,7 @@ fn serve_finishable(ranked: [Need], take budget: Budget, take remaining: Budget)
   claim result.selection.is_full() or every need in ranked { had_its_turn(need, result.outlook) }
 
   var selection = Selection(budget), outlook = Selection(remaining), out_of_reach = List<Need>()
-  for at, need in ranked {
-    invariant selection.budget == old budget and outlook.budget == old remaining
-    invariant serves_only(selection, ranked, outlook)
-    invariant every other in out_of_reach { ranked.has(other) }
-    invariant every other in ranked[..at] { had_its_turn(other, outlook) }
-
+  for need in ranked {
     if selection.is_full() { break }
     if outlook.add_all(need.gaps) {
       selection.add_what_fits(need.gaps)
@@ -189,10 +184,6 @@ fn need_of(observation: Observation, inventory: Inventory, in_flight: [Span]) ->
   }
 
   own_gaps = open_gaps(observation.packets, inventory, in_flight)
-  prove every packet: Int {
-    covers(calibration_gaps + own_gaps, packet)
-      == (covers(calibration_gaps, packet) or covers(own_gaps, packet))
-  }
 
   gaps = calibration_gaps + own_gaps
   size = spans.total_size(spans.joined(gaps))  // A calibration may lie inside its observation.

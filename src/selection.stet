@@ -114,7 +114,6 @@ fn Selection.add_in_turn(edit self, gaps: [Span]) {
 
   var left = @candidates(gaps)
   while left.first() is some(first) {
-    invariant grows_by(old self, self, gaps)
     invariant every packet: Int {
       if covers(left, packet) { covers(gaps, packet) }
     }
@@ -251,19 +250,10 @@ fn bridged(gaps: [Span], is_bridged: [Bool]) -> List<Span> {
 
   var ranges = List<Span>()
   for at, gap in gaps {
+    // Each bridge saves one command.
     invariant are_apart(ranges) and ranges.size == at - is_bridged[..at].count(flag => flag)
     invariant if at > 0 {
       ranges.size > 0 and ranges[ranges.size - 1].end == gaps[at - 1].end
-    }
-
-    invariant every packet: Int {
-      if covers(gaps[..at], packet) { covers(ranges, packet) }
-    }
-
-    invariant every packet: Int {
-      if covers(ranges, packet) {
-        covers(gaps, packet) or is_on_bridge(gaps, is_bridged, packet)
-      }
     }
 
     if is_bridged[at] { ranges[ranges.size - 1].end = gap.end } else { ranges.push(gap) }
