@@ -64,6 +64,20 @@ test "a packet is left alone while it's in flight, and asked for again if it nev
   expect plan(mission, 2, 1199, inventory, ledger) == [Span(1, 4), Span(9, 10)]
 }
 
+test "packets in flight put an observation out of reach only if they outlast the last uplink" {
+  (last_start, expected) = each((2049, Span(50, 58)), (2050, Span(12, 20)))
+  periods = [period(1000, 4, 2), period(1100, 8, 1), period(last_start, 60, 1)]
+  mission = mission_with(
+    [observation("split", Span(5, 27), 9), observation("other", Span(50, 58))],
+    periods,
+  )
+
+  // These leave three gaps for two commands. The first is due at 1050, and the second at 1100.
+  var ledger = Ledger(mission.light_time, periods)
+  _ = ledger.book_all(0, [Span(10, 12), Span(20, 22)], 0)
+  expect plan(mission, 1, 100, Inventory(mission), ledger) == [expected]
+}
+
 test "a long period's only command isn't wasted on a short calibration" {
   periods = [period(1000, 20, 1), period(1100, 5, 1)]
   expect first_plan(mission_with([observation("map", Span(0, 20), 0, [dark])], periods))

@@ -1,4 +1,5 @@
 // Flies generated missions, and compares the timeline, the archive and the catalog with the rules.
+import random
 import system { FakeDisk, FakeStdout }
 import ./audit { check_choices, check_timeline, wanted_packets }
 import ./catalog { Catalog, Status }
@@ -95,6 +96,24 @@ test "every mission keeps the rules" (
   weather: Weather,
   seed: Int,
 ) {
+  mission = mission_with(observations_of(drawn), periods_of(passes))
+  _ = fly_and_check(Mission { ..mission, simulation: faults(seed, weather) })
+}
+
+// Generated lists are mostly short, and generated periods roomy, which leaves little to choose.
+test "a crowded mission keeps the rules" (seed: Int, weather: Weather) {
+  var luck = random.new(seed)
+  drawn = List.filled_by(6, _ => {
+    a = luck.below(70)
+    Drawn { a, b: a + luck.below(25), priority: luck.below(4), calibrations: luck.below(4) }
+  })
+
+  passes = List.filled_by(6, _ => Pass {
+    pause: Pause.all[luck.below(Pause.all.size)],
+    capacity: 1 + luck.below(25),
+    commands: luck.below(4),
+  })
+
   mission = mission_with(observations_of(drawn), periods_of(passes))
   _ = fly_and_check(Mission { ..mission, simulation: faults(seed, weather) })
 }
