@@ -98,21 +98,23 @@ pub fn Selection.add_all(edit self, gaps: [Span]) -> Bool {
 pub fn Selection.add_what_fits(edit self, gaps: [Span]) {
   claim grows_by(old self, self, gaps)
 
-  if @add_all(gaps) or @candidates(gaps).is_empty() { return }
+  if @add_all(gaps) { return }
+  left = @candidates(gaps)
+  if left.is_empty() { return }
 
   var longest_first = copy self
-  longest_first.add_in_turn(gaps.sorted_by(gap => -gap.size()))
-  @add_in_turn(gaps)
+  longest_first.add_in_turn(left.sorted_by(gap => -gap.size()))
+  @add_in_turn(left)
   if spans.total_size(longest_first.gaps) > spans.total_size(@gaps) { self = longest_first }
 }
 
-// Adds as much of each gap as still fits. Trying a gap costs a whole cover, and a lossy link leaves
-// tens of thousands of them. So each round drops those that are out of reach, and then adds as many
-// of the next ones as fit together.
+// Adds as much of each candidate as still fits. Trying a gap costs a whole cover, and a lossy link
+// leaves tens of thousands of them. So each round adds as many of the next ones as fit together,
+// and then drops those that are out of reach.
 fn Selection.add_in_turn(edit self, gaps: [Span]) {
   claim grows_by(old self, self, gaps)
 
-  var left = @candidates(gaps)
+  var left = copy gaps
   while left.first() is some(first) {
     invariant every packet: Int {
       if covers(left, packet) { covers(gaps, packet) }
@@ -138,12 +140,15 @@ fn Selection.candidates(self, gaps: [Span]) -> List<Span> {
   }
 
   reach = @reach()
-  unchosen = gaps.flat_map(gap => gap.without(@gaps))
-  prove every packet: Int {
-    if covers(unchosen, packet) { covers(gaps, packet) }
+  var parts = List<Span>()
+  for gap in gaps {
+    if not gap.overlaps_any(reach) { continue }
+    for part in gap.without(@gaps) {
+      if part.overlaps_any(reach) { parts.push(part) }
+    }
   }
 
-  unchosen.filter(gap => gap.overlaps_any(reach))
+  parts
 }
 
 fn Selection.longest_fitting_end(self, gap: Span) -> Span? {
