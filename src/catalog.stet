@@ -100,6 +100,7 @@ pub fn Catalog.new(mission: Mission, inventory: Inventory) -> Catalog {
 // Lists the observations for people to read, with the complete ones first.
 pub fn Catalog.summary(self) -> Text {
   claim before unicode.format_table(cells, _) { cells.size > 0 and cells[1..] == @rows() }
+  claim last unicode.format_table returned table and result.starts_with(table)
 
   heading: List<Text> = ["OBSERVATION", "STATUS", "PACKETS", "LACKS CALIBRATION"]
   rows = [heading] + @rows()

@@ -45,6 +45,7 @@ pub type Ledger {
     }
   }
 
+  // The slots that a period has left come after all that were taken.
   claim @rooms.size == @periods.size and every request in @requests {
     request.period < @periods.size
       and end_slot(request) <= @periods[request.period].capacity - @rooms[request.period].capacity
