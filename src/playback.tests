@@ -144,6 +144,13 @@ fn completed(mission: Mission, folder: Path) -> List<Bool> {
   }
 }
 
+test "a calibration gets a command while the later periods can still carry the rest" {
+  // The second period is the last chance to spend a command on the calibration.
+  periods = [period(1000, 20, 1), period(1100, 15, 1), period(1200, 30, 1)]
+  map = observation("map", Span(50, 94), 0, [Calibration { name: "dark", packets: Span(0, 3) }])
+  expect completed(mission_with([map], periods), "out") == [true]
+}
+
 // Over several periods, "can be finished" is a guess, and this doesn't hold. See NOTES.md.
 test "in the only period, a hopeless observation costs no other one its completion" (
   drawn: List<Drawn>,
