@@ -151,6 +151,42 @@ test "a calibration gets a command while the later periods can still carry the r
   expect completed(mission_with([map], periods), "out") == [true]
 }
 
+test "the top observation is completed if asking for its parts one after another would do it" (
+  passes: [Pass; 4],
+  parts: Few,
+  size: Capacity,
+  others: List<Drawn>,
+) {
+  // Drawn capacities are scaled down, so that the observation needs most of the periods.
+  periods = periods_of(passes.map(pass => Pass { ..pass, capacity: 1 + pass.capacity % 20 }))
+  top = observation("top", Span(5, 6 + size % 40), 9, calibrations[..parts])
+
+  // A request takes the next packets, up to the end of a part or of the period.
+  wanted = top.calibrations.map(calibration => calibration.packets) + [top.packets]
+  var queue = wanted.flat_map(part => List.filled_by(part.size(), at => at + 1 == part.size()))
+  for one in periods {
+    var requests = 0
+    for _ in 0..one.capacity {
+      if requests < one.commands and not queue.is_empty() { requests += Int(queue.remove(0)) }
+    }
+  }
+
+  is_complete = completed(mission_with([top] + observations_of(others), periods), "out")[0]
+  expect is_complete or not queue.is_empty()
+}
+
+type Slots = Int where 5 <= it <= 20
+
+test "a calibration can have any period that its observation doesn't need" (
+  capacities: [Slots; 4],
+  spared: Few,
+) {
+  periods = periods_of(capacities.map(capacity => Pass { pause: :short, capacity, commands: 1 }))
+  size = capacities.sum() - capacities[spared]
+  map = observation("map", Span(0, size), 0, [Calibration { name: "dark", packets: Span(90, 95) }])
+  expect completed(mission_with([map], periods), "out") == [true]
+}
+
 // Over several periods, "can be finished" is a guess, and this doesn't hold. See NOTES.md.
 test "in the only period, a hopeless observation costs no other one its completion" (
   drawn: List<Drawn>,
