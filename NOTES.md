@@ -37,8 +37,9 @@
   observation, and those that go before it, were given in that period.
 - Equal priorities go to the observation with the fewest packets left to ask for, and then to the
   one that's listed first.
-- An observation's calibration is asked for before its own packets, unless the period would then
-  carry less of the two. A calibration that no observation uses comes last of all.
+- An observation's calibration is asked for before its own packets, unless another order leaves the
+  later periods better able to finish it, or as able, and carries more of the two. A calibration
+  that no observation uses comes last of all.
 - Observations and calibrations may share packets, but not names.
 - Each erase order names every erasable block, so it makes up for a lost one. Orders aren't
   acknowledged, so if the last one is lost, its newest blocks stay on the recorder.

@@ -2,7 +2,7 @@
 // arrive, and leaves any losses to the plans for later periods.
 import ./inventory { Inventory, needs }
 import ./ledger { Ledger, can_book, is_in_flight }
-import ./mission { Mission, Observation, Seconds }
+import ./mission { Mission, Observation, Period, Seconds }
 import ./selection { Budget, Selection }
 import ./spans { Span, are_apart, covers }
 
@@ -42,6 +42,7 @@ pub fn plan(
     ranked_needs(mission, inventory, in_flight),
     Budget { capacity: room.capacity, commands: room.commands, in_flight },
     remaining_budget(mission, index, ledger),
+    mission.periods[index + 1..],
   )
 
   if first.selection.is_full() { return first.selection.ranges }
@@ -82,7 +83,12 @@ spec fn finishes(
 // `outlook` is a way to finish the observations that `selection` serves, in the remaining periods.
 data FirstTurn { selection: Selection, outlook: Selection, out_of_reach: List<Need> }
 
-fn serve_finishable(ranked: [Need], take budget: Budget, take remaining: Budget) -> FirstTurn {
+fn serve_finishable(
+  ranked: [Need],
+  take budget: Budget,
+  take remaining: Budget,
+  later: [Period],
+) -> FirstTurn {
   proved require are_apart(budget.in_flight), are_apart(remaining.in_flight)
   claim result.selection.budget == old budget and result.outlook.budget == old remaining
   claim serves_only(result.selection, ranked, result.outlook)
@@ -95,7 +101,7 @@ fn serve_finishable(ranked: [Need], take budget: Budget, take remaining: Budget)
   for need in ranked {
     if selection.is_full() { break }
     if outlook.add_all(need.gaps) {
-      selection.add_what_fits(need.gaps)
+      selection.add_what_fits(need.gaps, later)
     } else {
       out_of_reach.push(need)
     }
@@ -111,7 +117,7 @@ spec fn includes(outlook: Selection, need: Need) -> Bool {
 }
 
 spec fn had_its_turn(need: Need, outlook: Selection) -> Bool {
-  (includes(outlook, need) and Selection.add_what_fits(_, need.gaps) called)
+  (includes(outlook, need) and Selection.add_what_fits(_, need.gaps, _) called)
     or Selection.add_all(_, need.gaps) returned false
 }
 

@@ -1,5 +1,6 @@
 // Merges gaps into a few commands. A command asks for one run of packets, so one that covers two
 // gaps also spends capacity on all that lies between them.
+import ./mission { Period }
 import ./spans { Span, are_apart, covers, max_packets }
 
 // `in_flight` is in order, and no command may reach across it.
@@ -94,8 +95,9 @@ pub fn Selection.add_all(edit self, gaps: [Span]) -> Bool {
 }
 
 // Adds as much of the gaps as it can. It keeps to their order, unless that would use up the
-// commands on short gaps when long ones would carry more.
-pub fn Selection.add_what_fits(edit self, gaps: [Span]) {
+// commands on short gaps when long ones would carry more. But it matters most that the `later`
+// periods can finish what's left, since each gap that waits for them needs one of their commands.
+pub fn Selection.add_what_fits(edit self, gaps: [Span], later: [Period] = []) {
   claim grows_by(old self, self, gaps)
 
   if @add_all(gaps) { return }
@@ -105,7 +107,31 @@ pub fn Selection.add_what_fits(edit self, gaps: [Span]) {
   var longest_first = copy self
   longest_first.add_in_turn(left.sorted_by(gap => -gap.size()))
   @add_in_turn(left)
-  if spans.total_size(longest_first.gaps) > spans.total_size(@gaps) { self = longest_first }
+  if longest_first.merit(gaps, later) > @merit(gaps, later) { self = longest_first }
+}
+
+fn Selection.merit(self, gaps: [Span], later: [Period]) -> (Bool, Int) {
+  rest = gaps.flat_map(gap => gap.without(@ranges))
+  (can_carry_in_order(later, rest), spans.total_size(@gaps))
+}
+
+// Would the periods carry all of the gaps, if they asked for one after another with no bridges?
+fn can_carry_in_order(periods: [Period], gaps: [Span]) -> Bool {
+  var sizes = gaps.map(gap => gap.size()).reversed()
+  for period in periods {
+    var capacity = Int(period.capacity)
+    for _ in 0..period.commands {
+      size = sizes.pop() else return true
+      if size > capacity {
+        sizes.push(size - capacity)
+        break
+      }
+
+      capacity -= size
+    }
+  }
+
+  sizes.is_empty()
 }
 
 // Adds as much of each candidate as still fits. Trying a gap costs a whole cover, and a lossy link
