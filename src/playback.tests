@@ -151,6 +151,16 @@ test "a calibration gets a command while the later periods can still carry the r
   expect completed(mission_with([map], periods), "out") == [true]
 }
 
+test "two calibrations can go in different periods" {
+  periods: List<Period> = each(
+    [period(1000, 20, 2), period(1100, 20, 2)],
+    [period(1000, 10, 1), period(1100, 30, 1), period(1200, 5, 1)],
+  )
+
+  map = observation("map", Span(10, 35), 0, calibrations[1..])
+  expect completed(mission_with([map], periods), "out") == [true]
+}
+
 test "the top observation is completed if asking for its parts one after another would do it" (
   passes: [Pass; 4],
   parts: Few,
@@ -184,6 +194,15 @@ test "a calibration can have any period that its observation doesn't need" (
   periods = periods_of(capacities.map(capacity => Pass { pause: :short, capacity, commands: 1 }))
   size = capacities.sum() - capacities[spared]
   map = observation("map", Span(0, size), 0, [Calibration { name: "dark", packets: Span(90, 95) }])
+  expect completed(mission_with([map], periods), "out") == [true]
+}
+
+test "two periods can each take a calibration and fill up with the observation" (
+  capacities: [Slots; 2],
+) {
+  periods = periods_of(capacities.map(capacity => Pass { pause: :short, capacity, commands: 2 }))
+  size = capacities.sum() - calibrations[1..].sum(calibration => calibration.packets.size())
+  map = observation("map", Span(0, size), 0, calibrations[1..])
   expect completed(mission_with([map], periods), "out") == [true]
 }
 
