@@ -94,9 +94,7 @@ pub fn Selection.add_all(edit self, gaps: [Span]) -> Bool {
   true
 }
 
-// Adds as much of the gaps as it can. It keeps to their order, unless that would use up the
-// commands on short gaps when long ones would carry more. But it matters most that the `later`
-// periods can finish what's left, since each gap that waits for them needs one of their commands.
+// Adds as much of the gaps as it can. It keeps to their order, unless another has more merit.
 pub fn Selection.add_what_fits(edit self, gaps: [Span], later: [Period] = []) {
   claim grows_by(old self, self, gaps)
 
@@ -104,15 +102,41 @@ pub fn Selection.add_what_fits(edit self, gaps: [Span], later: [Period] = []) {
   left = @candidates(gaps)
   if left.is_empty() { return }
 
-  var longest_first = copy self
-  longest_first.add_in_turn(left.sorted_by(gap => -gap.size()))
-  @add_in_turn(left)
-  if longest_first.merit(gaps, later) > @merit(gaps, later) { self = longest_first }
+  var best = @extended(left)
+  for order in @other_orders(left) {
+    other = @extended(order)
+    if other.merit(gaps, later) > best.merit(gaps, later) { best = other }
+  }
+
+  self = best
 }
 
-fn Selection.merit(self, gaps: [Span], later: [Period]) -> (Bool, Int) {
+// Long gaps carry the most for a command, but a gap that's cleared needs no later one. So the free
+// commands can also clear the first gaps, and keep just one for the longest.
+fn Selection.other_orders(self, gaps: [Span]) -> List<List<Span>> {
+  longest_first = gaps.sorted_by(gap => -gap.size())
+  cleared = @budget.commands - @ranges.size - 1
+  if cleared <= 0 { return [longest_first] }
+  [longest_first, gaps.first_items(cleared) + longest_first]
+}
+
+fn Selection.extended(self, gaps: [Span]) -> Selection {
+  claim grows_by(self, result, gaps)
+
+  var grown = copy self
+  grown.add_in_turn(gaps)
+  grown
+}
+
+// It matters most that the later periods can surely carry the rest of the gaps, next that they have
+// the commands and capacity for it between them, and last how much is carried now.
+fn Selection.merit(self, gaps: [Span], later: [Period]) -> (Bool, Bool, Int) {
   rest = gaps.flat_map(gap => gap.without(@ranges))
-  (can_carry_in_order(later, rest), spans.total_size(@gaps))
+  usable = later.filter(period => period.commands > 0)
+  has_enough = rest.size <= usable.sum(period => Int(period.commands))
+    and spans.total_size(rest) <= usable.sum(period => Int(period.capacity))
+
+  (can_carry_in_order(usable, rest), has_enough, spans.total_size(@gaps))
 }
 
 // Would the periods carry all of the gaps, if they asked for one after another with no bridges?
