@@ -110,3 +110,14 @@ for name, wanted, commands, loss in [
         spare = 300_000 - sum(map(len, asked))
         near = {n for one in asked for n in range(one.start - spare, one.stop + spare)}
         assert asked and not (near & missing).difference(*asked), name
+
+# Each of these observations is left with ten gaps.
+tiny = {
+    "calibrations": [],
+    "observations": [
+        {"name": f"o{n}", "first": n * 50, "last": n * 50 + 49, "priority": n * 7 % 10, "calibrations": []}
+        for n in range(PACKETS // 50)
+    ],
+}
+entries, _ = fly("tiny", **tiny, periods=periods(8, 24, PACKETS, 20), simulation={"packet_loss": 0.2})
+assert sum(entry["status"] == "complete" for entry in entries) > 0.99 * len(entries)
