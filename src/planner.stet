@@ -3,7 +3,7 @@
 import ./inventory { Inventory, needs }
 import ./ledger { Ledger, can_book, is_in_flight }
 import ./mission { Mission, Observation, Period, Seconds }
-import ./selection { Budget, Selection }
+import ./selection { Budget, Selection, Turn, includes }
 import ./spans { Span, are_apart, covers }
 
 // What an observation still has to ask for. Its calibration comes first, since any part of the
@@ -38,29 +38,22 @@ pub fn plan(
   if room.commands == 0 { return [] }
 
   in_flight = ledger.in_flight(now)
+  ranked = ranked_needs(mission, inventory, in_flight).map(need => need.gaps)
   first = serve_finishable(
-    ranked_needs(mission, inventory, in_flight),
+    ranked,
     Budget { capacity: room.capacity, commands: room.commands, in_flight },
     remaining_budget(mission, index, ledger),
     mission.periods[index + 1..],
   )
 
-  if first.selection.is_full() { return first.selection.ranges }
-
-  spec served = first.selection
+  // Those that were served have no room for more, so this serves the ones that can't be finished.
   var selection = first.selection
-  for need in first.out_of_reach {
-    invariant builds_on(selection, served)
-
-    selection.add_what_fits(need.gaps)
-  }
+  selection.add_what_fits_of(ranked)
 
   // Only a calibration that no observation uses can add anything here.
-  for calibration in mission.calibrations {
-    invariant builds_on(selection, served)
-
-    selection.add_what_fits(open_gaps(calibration.packets, inventory, in_flight))
-  }
+  selection.add_what_fits_of(
+    mission.calibrations.map(calibration => open_gaps(calibration.packets, inventory, in_flight))
+  )
 
   selection.ranges
 }
@@ -81,10 +74,10 @@ spec fn finishes(
 }
 
 // `outlook` is a way to finish the observations that `selection` serves, in the remaining periods.
-data FirstTurn { selection: Selection, outlook: Selection, out_of_reach: List<Need> }
+data FirstTurn { selection: Selection, outlook: Selection }
 
 fn serve_finishable(
-  ranked: [Need],
+  ranked: [Turn],
   take budget: Budget,
   take remaining: Budget,
   later: [Period],
@@ -92,55 +85,22 @@ fn serve_finishable(
   proved require are_apart(budget.in_flight), are_apart(remaining.in_flight)
   claim result.selection.budget == old budget and result.outlook.budget == old remaining
   claim serves_only(result.selection, ranked, result.outlook)
-  claim every need in result.out_of_reach { ranked.has(need) }
 
-  // Unless the period fills up first, each observation is either served or found not to fit.
-  claim result.selection.is_full() or every need in ranked { had_its_turn(need, result.outlook) }
+  // Every observation is judged, and all those that were found to fit are served.
+  claim last Selection.add_whole_turns(_, ranked) returned finishable
+    and Selection.add_what_fits_of(_, finishable, _) called
 
-  var selection = Selection(budget), outlook = Selection(remaining), out_of_reach = List<Need>()
-  for need in ranked {
-    if selection.is_full() { break }
-    if outlook.add_all(need.gaps) {
-      selection.add_what_fits(need.gaps, later)
-    } else {
-      out_of_reach.push(need)
-    }
-  }
-
-  FirstTurn { selection, outlook, out_of_reach }
+  var selection = Selection(budget), outlook = Selection(remaining)
+  selection.add_what_fits_of(outlook.add_whole_turns(ranked), later)
+  FirstTurn { selection, outlook }
 }
 
-spec fn includes(outlook: Selection, need: Need) -> Bool {
-  every packet: Int {
-    if covers(need.gaps, packet) { covers(outlook.gaps, packet) }
-  }
-}
-
-spec fn had_its_turn(need: Need, outlook: Selection) -> Bool {
-  (includes(outlook, need) and Selection.add_what_fits(_, need.gaps, _) called)
-    or Selection.add_all(_, need.gaps) returned false
-}
-
-spec fn serves_only(selection: Selection, ranked: [Need], outlook: Selection) -> Bool {
+spec fn serves_only(selection: Selection, ranked: [Turn], outlook: Selection) -> Bool {
   every packet: Int {
     if covers(selection.gaps, packet) {
-      any need in ranked { covers(need.gaps, packet) and includes(outlook, need) }
+      any gaps in ranked { covers(gaps, packet) and includes(outlook, gaps) }
     }
   }
-}
-
-spec fn avoids(gaps: [Span], in_flight: [Span]) -> Bool {
-  every packet: Int {
-    if covers(gaps, packet) { not covers(in_flight, packet) }
-  }
-}
-
-spec fn builds_on(later: Selection, earlier: Selection) -> Bool {
-  later.budget == earlier.budget
-    and avoids(later.gaps, later.budget.in_flight)
-    and every packet: Int {
-      if covers(earlier.gaps, packet) { covers(later.gaps, packet) }
-    }
 }
 
 spec fn is_need_of(

@@ -1,7 +1,7 @@
 // Merges gaps into a few commands. A command asks for one run of packets, so one that covers two
 // gaps also spends capacity on all that lies between them.
 import ./mission { Period }
-import ./spans { Span, are_apart, covers, max_packets }
+import ./spans { Boundary, Span, are_apart, covers, max_packets }
 
 // `in_flight` is in order, and no command may reach across it.
 pub data Budget { capacity: Size, commands: Size, in_flight: List<Span> }
@@ -40,6 +40,21 @@ pub spec fn grows_by(earlier: Selection, later: Selection, offered: [Span]) -> B
     }
 }
 
+// The same, for gaps that were offered in turns.
+pub spec fn grows_from(earlier: Selection, later: Selection, turns: [Turn]) -> Bool {
+  later.budget == earlier.budget and includes(later, earlier.gaps) and every packet: Int {
+    if covers(later.gaps, packet) {
+      covers(earlier.gaps, packet) or any turn in turns { covers(turn, packet) }
+    }
+  }
+}
+
+pub spec fn includes(selection: Selection, gaps: [Span]) -> Bool {
+  every packet: Int {
+    if covers(gaps, packet) { covers(selection.gaps, packet) }
+  }
+}
+
 data Cover { ranges: List<Span>, longest_bridge: Size }
 
 pub fn Selection.new(take budget: Budget) -> Selection {
@@ -48,16 +63,13 @@ pub fn Selection.new(take budget: Budget) -> Selection {
   Selection { budget }
 }
 
-// Returns true if the capacity is spent, and no bridge could move to take in another packet.
-pub fn Selection.is_full(self) -> Bool {
-  spans.total_size(@ranges) == @budget.capacity and @reach() == @ranges
-}
+fn Selection.spare(self) -> Int { @budget.capacity - spans.total_size(@ranges) }
 
 // Returns the packets that there's room for, each on its own. Some may be in flight.
 fn Selection.reach(self) -> List<Span> {
   claim are_apart(result)
 
-  spare = @budget.capacity - spans.total_size(@ranges)
+  spare = @spare()
   holes = bridgeable(@ranges, @budget).map(at => hole_before(@ranges, at))
 
   // A packet can be anywhere if a command is free, or if a bridge can free one.
@@ -74,8 +86,87 @@ fn Selection.reach(self) -> List<Span> {
   spans.joined(grown + holes.filter(hole => hole.size() <= @longest_bridge + spare))
 }
 
+// The gaps of one observation, or one calibration.
+pub type Turn = List<Span>
+
+// Does as `add_all` would for each turn in order, and returns the turns that it added.
+//
+// A try costs a whole cover, and there may be thousands of turns. So this and `add_what_fits_of`
+// drop the turns that plainly have no room, try the rest together, and halve them if that fails.
+pub fn Selection.add_whole_turns(edit self, turns: [Turn]) -> List<Turn> {
+  claim grows_from(old self, self, turns)
+  claim every turn in result { turns.has(turn) and includes(self, turn) }
+
+  (prices, spare) = (@command_prices(), @spare())
+  left = turns.filter(turn => prices.all(price => @least_cost(turn, price) <= spare))
+  if @add_all(left.flat_map(turn => turn)) { return left }
+  if left.size == 1 { return [] }
+
+  half = left.size / 2
+  first = @add_whole_turns(left[..half])
+  first + @add_whole_turns(left[half..])
+}
+
+// Does as `add_what_fits` would for each turn in order.
+pub fn Selection.add_what_fits_of(edit self, turns: [Turn], later: [Period] = []) {
+  claim grows_from(old self, self, turns)
+
+  reach = @reach()
+  left = turns.filter(turn => not @candidates(turn, reach).is_empty())
+  if left is [only] {
+    @add_what_fits(only, later)
+  } else if not @add_all(left.flat_map(turn => turn)) {
+    half = left.size / 2
+    @add_what_fits_of(left[..half], later)
+    @add_what_fits_of(left[half..], later)
+  }
+}
+
+// What a command is worth in packets. That's at least the longest bridge, which one more would
+// save, and at most the shortest hole that could be bridged to free one. Each price rules out other
+// turns.
+fn Selection.command_prices(self) -> List<Int> {
+  if @ranges.size < @budget.commands { return [0] }
+
+  holes = bridgeable(@ranges, @budget).map(at => hole_before(@ranges, at).size())
+  highest = holes.min() else max_packets
+  [highest, (highest + @longest_bridge) / 2, @longest_bridge]
+}
+
+// Returns a lower bound on the capacity that adding the gaps would take, from their neighbors
+// alone. Each hole between two gaps costs either its packets, as a bridge, or a command at `price`.
+fn Selection.least_cost(self, gaps: [Span], price: Int) -> Int {
+  var cost = 0, previous_end: Boundary? = none
+  for part in spans.joined(gaps).flat_map(gap => gap.without(@gaps)) {
+    next = @gaps.partition_point(gap => gap.end <= part.start)
+    hole_start = if @gaps.get(next - 1) is some(gap) {
+      max(gap.end, previous_end else 0)
+    } else {
+      previous_end
+    }
+
+    hole_end = @gaps.get(next)?.start
+
+    // The part splits a hole in two.
+    cost += part.size()
+      + @hole_cost(hole_start, part.start, price)
+      + @hole_cost(part.end, hole_end, price)
+      - @hole_cost(hole_start, hole_end, price)
+    previous_end = part.end
+  }
+
+  cost
+}
+
+// A hole that's open at either end, or has a packet in flight, can't be bridged.
+fn Selection.hole_cost(self, start: Boundary?, end: Boundary?, price: Int) -> Int {
+  (some(from), some(to)) = (start, end) else return price
+  if from < to and Span(from, to).overlaps_any(@budget.in_flight) { return price }
+  min(to - from, price)
+}
+
 // Adds all of the gaps, or else none of them and returns false. None of them may be in flight.
-pub fn Selection.add_all(edit self, gaps: [Span]) -> Bool {
+fn Selection.add_all(edit self, gaps: [Span]) -> Bool {
   claim grows_by(old self, self, gaps)
   claim if result {
     every packet: Int {
@@ -95,11 +186,11 @@ pub fn Selection.add_all(edit self, gaps: [Span]) -> Bool {
 }
 
 // Adds as much of the gaps as it can. It keeps to their order, unless another has more merit.
-pub fn Selection.add_what_fits(edit self, gaps: [Span], later: [Period] = []) {
+fn Selection.add_what_fits(edit self, gaps: [Span], later: [Period] = []) {
   claim grows_by(old self, self, gaps)
 
   if @add_all(gaps) { return }
-  left = @candidates(gaps)
+  left = @candidates(gaps, @reach())
   if left.is_empty() { return }
 
   var best = @extended(left)
@@ -179,17 +270,17 @@ fn Selection.add_in_turn(edit self, gaps: [Span]) {
       left.remove(0)
     }
 
-    left = @candidates(left)
+    left = @candidates(left, @reach())
   }
 }
 
 // Gaps may overlap. What's already chosen is cut out of each, since its ranges can grow from there.
-fn Selection.candidates(self, gaps: [Span]) -> List<Span> {
+fn Selection.candidates(self, gaps: [Span], reach: [Span]) -> List<Span> {
+  proved require are_apart(reach)
   claim every packet: Int {
     if covers(result, packet) { covers(gaps, packet) }
   }
 
-  reach = @reach()
   var parts = List<Span>()
   for gap in gaps {
     if not gap.overlaps_any(reach) { continue }

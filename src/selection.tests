@@ -1,3 +1,4 @@
+import random
 import ./audit { Room, check_turns }
 
 fn selection_of(capacity: Size, commands: Size, in_flight: [Span] = []) -> Selection {
@@ -74,22 +75,28 @@ test "merging does as well as trying every set of packets" (
 // Random gaps seldom tie or surround each other, so these are drawn from a few packets.
 type Position = Int where 0 <= it < 24
 type Length = Int where 1 <= it <= 12
-type Turn = List<(Position, Length)>
+type DrawnTurn = List<(Position, Length)>
+
+fn in_flight_of(flying: [Position]) -> List<Span> {
+  spans.joined(flying.first_items(3).map(packet => Span(packet, packet + 1)))
+}
+
+fn turns_of(drawn: [DrawnTurn], in_flight: [Span]) -> List<Turn> {
+  drawn.map(turn => turn.flat_map(((start, size)) => Span(start, start + size).without(in_flight)))
+}
 
 fn numbers_in(runs: [Span]) -> List<Int> {
   runs.flat_map(run => List.filled_by(run.size(), at => run.start + at))
 }
 
 test "a packet is left out only if there's no room for it, and reach knows which" (
-  drawn: List<Turn>,
+  drawn: List<DrawnTurn>,
   flying: List<Position>,
   capacity: Position,
   commands: Commands,
 ) {
-  in_flight = spans.joined(flying.first_items(3).map(packet => Span(packet, packet + 1)))
-  turns = drawn.map(
-    turn => turn.flat_map(((start, size)) => Span(start, start + size).without(in_flight))
-  )
+  in_flight = in_flight_of(flying)
+  turns = turns_of(drawn, in_flight)
 
   var selection = selection_of(capacity, commands, in_flight)
   for gaps in turns {
@@ -106,4 +113,34 @@ test "a packet is left out only if there's no room for it, and reach knows which
     commands,
     in_flight: Set.of(numbers_in(in_flight)),
   })
+}
+
+test "taking turns together gives what taking them one by one does" (
+  seed: Int,
+  flying: List<Position>,
+  capacity: Position,
+  commands: Commands,
+) {
+  // Many short gaps make for bridges of all lengths.
+  var luck = random.new(seed)
+  drawn: List<DrawnTurn> = List.filled_by(12, _ => {
+    List.filled_by(luck.below(3), _ => (luck.below(24), 1 + luck.below(2)))
+  })
+
+  in_flight = in_flight_of(flying)
+  turns = turns_of(drawn, in_flight)
+  empty = selection_of(capacity, commands, in_flight)
+
+  var whole = copy empty, partial = copy empty, added = List<Turn>()
+  for turn in turns {
+    if whole.add_all(turn) { added.push(turn) }
+    partial.add_what_fits(turn)
+  }
+
+  var together = copy empty
+  expect together.add_whole_turns(turns) == added and together == whole
+
+  together = empty
+  together.add_what_fits_of(turns)
+  expect together == partial
 }
