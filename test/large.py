@@ -121,3 +121,14 @@ tiny = {
 }
 entries, _ = fly("tiny", **tiny, periods=periods(8, 24, PACKETS, 20), simulation={"packet_loss": 0.2})
 assert sum(entry["status"] == "complete" for entry in entries) > 0.99 * len(entries)
+
+# All of these share one long calibration.
+shared = {
+    "calibrations": [{"name": "flat", "first": 0, "last": 199_999}],
+    "observations": [
+        {"name": f"o{n}", "first": n * 200, "last": n * 200 + 199, "calibrations": ["flat"]}
+        for n in range(1000, 5000)
+    ],
+}
+entries, _ = fly("shared", **shared, periods=periods(200, 8, 6000, 16))
+assert all(entry["status"] == "complete" for entry in entries)
