@@ -1,6 +1,6 @@
 #!/usr/bin/env python3
-"""Dividing the same packets among more observations mustn't multiply the time that a playback takes,
-whatever the schedule and the link are like."""
+"""Listing the same packets as more observations mustn't multiply the time that a playback takes,
+whether they divide the packets or share them."""
 import json
 import os
 import random
@@ -9,34 +9,32 @@ import shutil
 import subprocess
 
 PACKETS = 200_000
-FEW, MANY = 20, 4000
 SLACK_SECONDS = 1
 FACTOR = 4  # A planner that goes over every gap for each observation takes some 20 times as long.
 
 
-def draw_mission(luck):
-    """The first period leaves gaps all over, and the others can repair some or all of them."""
-    count = luck.choice([4, 12])
-    capacity = int(PACKETS * luck.choice([0.3, 1, 4]) / count)
-    commands = luck.choice([1, 16, 300])
+def mission_with(capacities, commands, loss):
     return {
         "light_time": "4h30m",
         "recorder": {"packets": PACKETS, "packets_per_block": 1024, "packet_bytes": 4},
         "periods": [
-            {"start": f"{day}d", "end": f"{day}d6h", "capacity": size, "commands": commands}
-            for day, size in enumerate([PACKETS] + [capacity] * count, 1)
+            {"start": f"{day}d", "end": f"{day}d6h", "capacity": capacity, "commands": commands}
+            for day, capacity in enumerate(capacities, 1)
         ],
-        "simulation": {"packet_loss": luck.choice([0.05, 0.3])},
+        "simulation": {"packet_loss": loss},
     }
 
 
-def seconds_to_fly(mission, count):
-    """Counts the processor's time, which a busy machine or a slow disk hardly changes."""
+def divided(count):
     size = PACKETS // count
-    observations = [
+    return [
         {"name": f"o{n}", "first": n * size, "last": n * size + size - 1, "priority": n * 7 % 10}
         for n in range(count)
     ]
+
+
+def seconds_to_fly(mission, observations):
+    """Counts the processor's time, which a busy machine or a slow disk hardly changes."""
     with open("growth.json", "w") as file:
         json.dump({**mission, "observations": observations}, file)
 
@@ -46,7 +44,26 @@ def seconds_to_fly(mission, count):
     return resource.getrusage(resource.RUSAGE_CHILDREN).ru_utime - before
 
 
+def check_growth(name, mission, few, many):
+    short, long = seconds_to_fly(mission, few), seconds_to_fly(mission, many)
+    assert long <= FACTOR * short + SLACK_SECONDS, f"{name}: {short:.1f} s became {long:.1f} s"
+
+
+# The first period leaves gaps all over, and the others can repair some or all of them.
 for seed in range(12):
-    mission = draw_mission(random.Random(seed))
-    few, many = seconds_to_fly(mission, FEW), seconds_to_fly(mission, MANY)
-    assert many <= FACTOR * few + SLACK_SECONDS, f"seed {seed}: {few:.1f} s became {many:.1f} s"
+    luck = random.Random(seed)
+    count = luck.choice([4, 12])
+    capacities = [PACKETS] + [int(PACKETS * luck.choice([0.3, 1, 4]) / count)] * count
+    mission = mission_with(capacities, luck.choice([1, 16, 300]), luck.choice([0.05, 0.3]))
+    check_growth(f"seed {seed}", mission, divided(20), divided(4000))
+
+# Nothing is lost here, since a gap that observations share does take time for each of them.
+mission = mission_with([PACKETS // 100] * 100, 4, 0)
+mission["calibrations"] = [{"name": "flat", "first": 0, "last": PACKETS // 2}]
+for name, change in [
+    ("calibrated", {"calibrations": ["flat"]}),
+    ("same start", {"first": 0}),
+    ("same end", {"last": PACKETS - 1}),
+]:
+    few, many = ([{**one, **change} for one in divided(count)] for count in (5, 500))
+    check_growth(name, mission, few, many)
