@@ -1,14 +1,13 @@
 // Chooses what to ask for in a listening period. It takes it that whatever is in flight will
 // arrive, and leaves any losses to the plans for later periods.
-import ./inventory { Inventory, needs }
+import ./inventory { Inventory, is_wanted, needs }
 import ./ledger { Ledger, can_book, is_in_flight }
 import ./mission { Mission, Observation, Period, Seconds }
 import ./selection { Budget, Selection, Turn, includes }
-import ./spans { Span, are_apart, covers }
+import ./spans { Span, are_apart, covers, within }
 
-// What an observation still has to ask for. Its calibration comes first, since any part of the
-// observation needs that.
-type Need { priority: Int, gaps: List<Span>, size: Int }
+// `size` is how many of the turn's packets there still are to ask for.
+type Need { priority: Int, turn: Turn, size: Int }
 
 // Returns the ranges to request for the period with this index, whose uplink is now.
 pub fn plan(
@@ -38,9 +37,11 @@ pub fn plan(
   if room.commands == 0 { return [] }
 
   in_flight = ledger.in_flight(now)
-  ranked = ranked_needs(mission, inventory, in_flight).map(need => need.gaps)
+  open = open_gaps(mission, inventory, in_flight)
+  ranked = ranked_needs(mission, open).map(need => need.turn)
   first = serve_finishable(
     ranked,
+    open,
     Budget { capacity: room.capacity, commands: room.commands, in_flight },
     remaining_budget(mission, index, ledger),
     mission.periods[index + 1..],
@@ -48,12 +49,10 @@ pub fn plan(
 
   // Those that were served have no room for more, so this serves the ones that can't be finished.
   var selection = first.selection
-  selection.add_what_fits_of(ranked)
+  selection.add_what_fits_of(ranked, open)
 
   // Only a calibration that no observation uses can add anything here.
-  selection.add_what_fits_of(
-    mission.calibrations.map(calibration => open_gaps(calibration.packets, inventory, in_flight))
-  )
+  selection.add_what_fits_of(mission.calibrations.map(calibration => [calibration.packets]), open)
 
   selection.ranges
 }
@@ -78,94 +77,89 @@ data FirstTurn { selection: Selection, outlook: Selection }
 
 fn serve_finishable(
   ranked: [Turn],
+  open: [Span],
   take budget: Budget,
   take remaining: Budget,
   later: [Period],
 ) -> FirstTurn {
-  proved require are_apart(budget.in_flight), are_apart(remaining.in_flight)
+  proved require are_apart(open), are_apart(budget.in_flight), are_apart(remaining.in_flight)
   claim result.selection.budget == old budget and result.outlook.budget == old remaining
-  claim serves_only(result.selection, ranked, result.outlook)
+  claim every packet: Int {
+    if covers(result.selection.gaps, packet) {
+      covers(open, packet) and any turn in ranked {
+        covers(turn, packet) and includes(result.outlook, turn, open)
+      }
+    }
+  }
 
-  // Every observation is judged, and all those that were found to fit are served.
-  claim last Selection.add_whole_turns(_, ranked) returned finishable
-    and Selection.add_what_fits_of(_, finishable, _) called
+  // Every observation is put to the outlook, and those that it takes are offered this period.
+  claim any Selection.add_whole_turns(_, judged, _) returned finishable {
+    judged == ranked and Selection.add_what_fits_of(_, finishable, open, _) called
+  }
 
   var selection = Selection(budget), outlook = Selection(remaining)
-  selection.add_what_fits_of(outlook.add_whole_turns(ranked), later)
+  selection.add_what_fits_of(outlook.add_whole_turns(ranked, open), open, later)
   FirstTurn { selection, outlook }
 }
 
-spec fn serves_only(selection: Selection, ranked: [Turn], outlook: Selection) -> Bool {
-  every packet: Int {
-    if covers(selection.gaps, packet) {
-      any gaps in ranked { covers(gaps, packet) and includes(outlook, gaps) }
-    }
-  }
-}
-
-spec fn is_need_of(
-  need: Need,
-  observation: Observation,
-  inventory: Inventory,
-  in_flight: [Span],
-) -> Bool {
-  need.priority == observation.priority and every packet: Int {
-    covers(need.gaps, packet)
-      == (needs(observation, packet)
-        and inventory.is_missing.get(packet) == true
-        and not covers(in_flight, packet))
-  }
+spec fn is_need_of(need: Need, observation: Observation) -> Bool {
+  need.priority == observation.priority
+    and every packet: Int { covers(need.turn, packet) == needs(observation, packet) }
 }
 
 // Puts the highest priority first, and among equals, the one that's closest to being complete.
-fn ranked_needs(mission: Mission, inventory: Inventory, in_flight: [Span]) -> List<Need> {
-  proved require are_apart(in_flight)
+fn ranked_needs(mission: Mission, open: [Span]) -> List<Need> {
+  proved require are_apart(open)
   claim every need in result {
-    any observation in mission.observations { is_need_of(need, observation, inventory, in_flight) }
+    any observation in mission.observations { is_need_of(need, observation) }
   }
 
   claim every observation in mission.observations {
-    any need in result { is_need_of(need, observation, inventory, in_flight) }
+    any need in result { is_need_of(need, observation) }
   }
 
   claim every at in 1..result.size { result[at - 1].priority >= result[at].priority }
 
-  var ranked = mission.observations.map(observation => need_of(observation, inventory, in_flight))
+  var ranked = mission.observations.map(observation => need_of(observation, open))
   ranked.sort_by(need => (-need.priority, need.size))
   ranked
 }
 
-fn need_of(observation: Observation, inventory: Inventory, in_flight: [Span]) -> Need {
-  proved require are_apart(in_flight)
-  claim is_need_of(result, observation, inventory, in_flight)
+fn need_of(observation: Observation, open: [Span]) -> Need {
+  proved require are_apart(open)
+  claim is_need_of(result, observation)
 
-  calibration_gaps = observation.calibrations.flat_map(
-    calibration => open_gaps(calibration.packets, inventory, in_flight)
-  )
-  prove every packet: Int {
-    covers(calibration_gaps, packet)
-      == ((any calibration in observation.calibrations { calibration.packets.has(packet) })
-        and inventory.is_missing.get(packet) == true
-        and not covers(in_flight, packet))
-  }
-
-  own_gaps = open_gaps(observation.packets, inventory, in_flight)
-
-  gaps = calibration_gaps + own_gaps
-  size = spans.total_size(spans.joined(gaps))  // A calibration may lie inside its observation.
-  Need { priority: observation.priority, gaps, size }
+  turn = turn_of(observation)
+  gaps = within(spans.joined(turn), open)  // A calibration may lie inside its observation.
+  Need { priority: observation.priority, turn, size: spans.total_size(gaps) }
 }
 
-fn open_gaps(packets: Span, inventory: Inventory, in_flight: [Span]) -> List<Span> {
+// The calibration comes first, since any part of the observation needs that.
+fn turn_of(observation: Observation) -> Turn {
+  claim every packet: Int { covers(result, packet) == needs(observation, packet) }
+
+  observation.calibrations.map(calibration => calibration.packets) + [observation.packets]
+}
+
+// Returns the wanted packets that are missing and not in flight. It looks at each packet once,
+// however many observations share it.
+fn open_gaps(mission: Mission, inventory: Inventory, in_flight: [Span]) -> List<Span> {
   proved require are_apart(in_flight)
+  claim are_apart(result)
   claim every packet: Int {
     covers(result, packet)
-      == (packets.has(packet)
+      == (is_wanted(mission, packet)
         and inventory.is_missing.get(packet) == true
         and not covers(in_flight, packet))
   }
 
-  packets.without(in_flight).flat_map(part => inventory.gaps(part))
+  wanted = spans.joined(
+    mission.observations.flat_map(observation => turn_of(observation))
+      + mission.calibrations.map(calibration => calibration.packets)
+  )
+
+  waiting = wanted.flat_map(span => span.without(in_flight))
+  spans.joined(waiting.flat_map(span => inventory.gaps(span)))
 }
 
 // Pools this period with all the later ones. That's exact for the last period. Before it, it's

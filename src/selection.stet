@@ -1,7 +1,7 @@
 // Merges gaps into a few commands. A command asks for one run of packets, so one that covers two
 // gaps also spends capacity on all that lies between them.
 import ./mission { Period }
-import ./spans { Boundary, Span, are_apart, covers, max_packets }
+import ./spans { Boundary, Span, are_apart, covers, max_packets, within }
 
 // `in_flight` is in order, and no command may reach across it.
 pub data Budget { capacity: Size, commands: Size, in_flight: List<Span> }
@@ -40,18 +40,26 @@ pub spec fn grows_by(earlier: Selection, later: Selection, offered: [Span]) -> B
     }
 }
 
-// The same, for gaps that were offered in turns.
-pub spec fn grows_from(earlier: Selection, later: Selection, turns: [Turn]) -> Bool {
-  later.budget == earlier.budget and includes(later, earlier.gaps) and every packet: Int {
-    if covers(later.gaps, packet) {
-      covers(earlier.gaps, packet) or any turn in turns { covers(turn, packet) }
+// Where an observation's or a calibration's packets lie, in the order to ask for them. Its gaps are
+// the parts of these spans that are `open`, which means missing and not in flight.
+pub type Turn = List<Span>
+
+// All that was chosen still is, and anything new is in a gap of one of the turns.
+pub spec fn grows_from(earlier: Selection, later: Selection, turns: [Turn], open: [Span]) -> Bool {
+  later.budget == earlier.budget
+    and (every packet: Int {
+      if covers(earlier.gaps, packet) { covers(later.gaps, packet) }
+    })
+    and every packet: Int {
+      if covers(later.gaps, packet) and not covers(earlier.gaps, packet) {
+        covers(open, packet) and any turn in turns { covers(turn, packet) }
+      }
     }
-  }
 }
 
-pub spec fn includes(selection: Selection, gaps: [Span]) -> Bool {
+pub spec fn includes(selection: Selection, turn: Turn, open: [Span]) -> Bool {
   every packet: Int {
-    if covers(gaps, packet) { covers(selection.gaps, packet) }
+    if covers(turn, packet) and covers(open, packet) { covers(selection.gaps, packet) }
   }
 }
 
@@ -86,40 +94,57 @@ fn Selection.reach(self) -> List<Span> {
   spans.joined(grown + holes.filter(hole => hole.size() <= @longest_bridge + spare))
 }
 
-// The gaps of one observation, or one calibration.
-pub type Turn = List<Span>
-
 // Does as `add_all` would for each turn in order, and returns the turns that it added.
 //
 // A try costs a whole cover, and there may be thousands of turns. So this and `add_what_fits_of`
 // drop the turns that plainly have no room, try the rest together, and halve them if that fails.
-pub fn Selection.add_whole_turns(edit self, turns: [Turn]) -> List<Turn> {
-  claim grows_from(old self, self, turns)
-  claim every turn in result { turns.has(turn) and includes(self, turn) }
+pub fn Selection.add_whole_turns(edit self, turns: [Turn], open: [Span]) -> List<Turn> {
+  proved require are_apart(open)
+  claim grows_from(old self, self, turns, open)
+  claim every turn in result { turns.has(turn) and includes(self, turn, open) }
 
   (prices, spare) = (@command_prices(), @spare())
-  left = turns.filter(turn => prices.all(price => @least_cost(turn, price) <= spare))
-  if @add_all(left.flat_map(turn => turn)) { return left }
+  var left = List<Turn>()
+  for turn in turns {
+    parts = within(spans.joined(turn), open).flat_map(gap => gap.without(@gaps))
+    if prices.all(price => @least_cost(parts, price) <= spare) { left.push(turn) }
+  }
+
+  if @add_all(gaps_of_all(left, open)) { return left }
   if left.size == 1 { return [] }
 
   half = left.size / 2
-  first = @add_whole_turns(left[..half])
-  first + @add_whole_turns(left[half..])
+  first = @add_whole_turns(left[..half], open)
+  first + @add_whole_turns(left[half..], open)
 }
 
 // Does as `add_what_fits` would for each turn in order.
-pub fn Selection.add_what_fits_of(edit self, turns: [Turn], later: [Period] = []) {
-  claim grows_from(old self, self, turns)
+pub fn Selection.add_what_fits_of(edit self, turns: [Turn], open: [Span], later: [Period] = []) {
+  proved require are_apart(open)
+  claim grows_from(old self, self, turns, open)
 
   reach = @reach()
-  left = turns.filter(turn => not @candidates(turn, reach).is_empty())
-  if left is [only] {
-    @add_what_fits(only, later)
-  } else if not @add_all(left.flat_map(turn => turn)) {
-    half = left.size / 2
-    @add_what_fits_of(left[..half], later)
-    @add_what_fits_of(left[half..], later)
+  var left = List<Turn>()
+  for turn in turns {
+    if not @candidates(within(turn, open), reach).is_empty() { left.push(turn) }
   }
+
+  if left is [only] {
+    @add_what_fits(within(only, open), later)
+  } else if not @add_all(gaps_of_all(left, open)) {
+    half = left.size / 2
+    @add_what_fits_of(left[..half], open, later)
+    @add_what_fits_of(left[half..], open, later)
+  }
+}
+
+fn gaps_of_all(turns: [Turn], open: [Span]) -> List<Span> {
+  proved require are_apart(open)
+  claim every packet: Int {
+    covers(result, packet) == (covers(open, packet) and any turn in turns { covers(turn, packet) })
+  }
+
+  within(spans.joined(turns.flat_map(turn => turn)), open)
 }
 
 // What a command is worth in packets. That's at least the longest bridge, which one more would
@@ -133,11 +158,11 @@ fn Selection.command_prices(self) -> List<Int> {
   [highest, (highest + @longest_bridge) / 2, @longest_bridge]
 }
 
-// Returns a lower bound on the capacity that adding the gaps would take, from their neighbors
-// alone. Each hole between two gaps costs either its packets, as a bridge, or a command at `price`.
-fn Selection.least_cost(self, gaps: [Span], price: Int) -> Int {
+// Returns a lower bound on the capacity that adding these new, sorted parts would take, from their
+// neighbors alone. Each hole between gaps costs its packets, as a bridge, or a command at `price`.
+fn Selection.least_cost(self, parts: [Span], price: Int) -> Int {
   var cost = 0, previous_end: Boundary? = none
-  for part in spans.joined(gaps).flat_map(gap => gap.without(@gaps)) {
+  for part in parts {
     next = @gaps.partition_point(gap => gap.end <= part.start)
     hole_start = if @gaps.get(next - 1) is some(gap) {
       max(gap.end, previous_end else 0)

@@ -129,6 +129,7 @@ test "taking turns together gives what taking them one by one does" (
 
   in_flight = in_flight_of(flying)
   turns = turns_of(drawn, in_flight)
+  open = Span(0, 40).without(in_flight)
   empty = selection_of(capacity, commands, in_flight)
 
   var whole = copy empty, partial = copy empty, added = List<Turn>()
@@ -138,9 +139,9 @@ test "taking turns together gives what taking them one by one does" (
   }
 
   var together = copy empty
-  expect together.add_whole_turns(turns) == added and together == whole
+  expect together.add_whole_turns(turns, open) == added and together == whole
 
   together = empty
-  together.add_what_fits_of(turns)
+  together.add_what_fits_of(turns, open)
   expect together == partial
 }

@@ -114,6 +114,28 @@ pub fn Span.without(self, sorted: [Span]) -> List<Span> {
 
 expect Span(2, 9).without([Span(0, 3), Span(5, 6), Span(9, 10)]) == [Span(3, 5), Span(6, 9)]
 
+// Returns the parts of `sorted` that are in each of the windows, window by window.
+pub fn within(windows: [Span], sorted: [Span]) -> List<Span> {
+  proved require are_apart(sorted)
+  claim every number: Int {
+    covers(result, number) == (covers(windows, number) and covers(sorted, number))
+  }
+
+  windows.flat_map(window => window.common_parts(sorted))
+}
+
+fn Span.common_parts(self, sorted: [Span]) -> List<Span> {
+  proved require are_apart(sorted)
+  claim every number: Int {
+    covers(result, number) == (@has(number) and covers(sorted, number))
+  }
+
+  overlapping(sorted, self).map(other => Span(max(other.start, @start), min(other.end, @end)))
+}
+
+expect within([Span(8, 9), Span(2, 6)], [Span(0, 3), Span(5, 9)])
+  == [Span(8, 9), Span(2, 3), Span(5, 6)]
+
 pub fn runs_text(numbers: [Int]) -> Text {
   if numbers.is_empty() { return "none" }
   joined(numbers.map(number => Span(number, number + 1))).map(run => run.text()).join(",")
