@@ -158,7 +158,13 @@ fn open_gaps(mission: Mission, inventory: Inventory, in_flight: [Span]) -> List<
       + mission.calibrations.map(calibration => calibration.packets)
   )
 
+  prove every packet: Int { covers(wanted, packet) == is_wanted(mission, packet) }
+
   waiting = wanted.flat_map(span => span.without(in_flight))
+  prove every packet: Int {
+    covers(waiting, packet) == (covers(wanted, packet) and not covers(in_flight, packet))
+  }
+
   spans.joined(waiting.flat_map(span => inventory.gaps(span)))
 }
 

@@ -106,6 +106,8 @@ pub fn Selection.add_whole_turns(edit self, turns: [Turn], open: [Span]) -> List
   (prices, spare) = (@command_prices(), @spare())
   var left = List<Turn>()
   for turn in turns {
+    invariant every kept in left { turns.has(kept) }
+
     parts = within(spans.joined(turn), open).flat_map(gap => gap.without(@gaps))
     if prices.all(price => @least_cost(parts, price) <= spare) { left.push(turn) }
   }
@@ -126,6 +128,8 @@ pub fn Selection.add_what_fits_of(edit self, turns: [Turn], open: [Span], later:
   reach = @reach()
   var left = List<Turn>()
   for turn in turns {
+    invariant every kept in left { turns.has(kept) }
+
     if not @candidates(within(turn, open), reach).is_empty() { left.push(turn) }
   }
 
