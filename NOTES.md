@@ -1,15 +1,26 @@
 # Notes
 
 ## Open questions
+- Should the planner search for a whole schedule, and not plan one period at a time? Here it
+  doesn't, since that's as hard as packing bins, and any loss spoils the schedule. So before the
+  last period, "can be finished" is a guess, and with few commands that can cost a completion even
+  when nothing is lost:
+  - Two periods carry 20 packets and one command each. An observation of 30 with a calibration of 5
+    elsewhere needs three commands, but seems to fit. It's served, and neither it nor a less
+    important one of 40 is completed.
+  - One period carries 500 packets and the next 10, with one command each. An observation of 10
+    takes the first, so a less important one of 500 isn't completed, though both could have been.
+  - An observation with several calibrations occasionally misses the only schedule that finishes it.
 - Should a near miss get what's left before a hopeless observation does? Here they both "can't be
-  finished", and go by priority. But before the last period that verdict is a guess, since it pools
-  the periods. An observation that it accepted may turn out not to fit, and one that it put off may
-  then lack just the packet that a hopeless one took.
+  finished", and go by priority. If the guess was wrong, the near miss may then lack just the packet
+  that a hopeless one took. The other way, more important observations would get less.
 - Do erase orders count among "the few commands allowed"? Here they don't. A period's limit is on
   its requests, and one erase order follows each period. Otherwise a busy schedule would never free
   any memory.
 - Which packets are "wanted"? Here, those of every observation and calibration that the mission
-  lists, even a calibration that no observation uses. The rest may be erased unread.
+  lists, even a calibration that no observation uses. The rest may be erased unread, so an
+  observation that's left out of the file by mistake can be gone after the first period. If "only
+  for data safely received" covers those too, blocks with nothing wanted should be kept.
 - Does a playback have to outlive its process? Here it doesn't, since the spacecraft is simulated
   inside it. A run that's stopped keeps what it archived, and the next run starts over.
 
