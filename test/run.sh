@@ -18,6 +18,11 @@ expect_exit() {
 grep -qx '5 complete, 1 partial, 0 unretrieved' fast.out
 cmp fast.out paced.out
 
+# An observation that's left out of the file keeps blocks 8 and 9, which it has to itself.
+grep -v closest-mosaic "$mission" > forgetful.json
+"$PROGRAM" forgetful.json forgetful --timeline > forgetful.out
+grep -q 'period 1  ordered erasure of blocks 10-11$' forgetful.out
+
 # An archive is never overwritten.
 expect_exit 2 "$PROGRAM" "$mission" fast
 cmp fast/packets.bin paced/packets.bin
