@@ -30,16 +30,27 @@ pub fn wanted_packets(mission: Mission) -> List<Int> {
     .filter(packet => listed.any(span => span.start <= packet < span.end))
 }
 
+pub fn blocks_of(mission: Mission, packets: [Int]) -> Set<Int> {
+  Set.of(packets.map(packet => packet / mission.recorder.packets_per_block))
+}
+
+// Returns the blocks that have something archived, and no wanted packet that isn't.
+fn safe_blocks(mission: Mission, archived: [Int]) -> List<Int> {
+  awaited = wanted_packets(mission).filter(packet => not archived.has(packet))
+  blocks_of(mission, archived).difference(blocks_of(mission, awaited)).keys().sorted()
+}
+
 pub data Findings {
   asked: List<Asked>,
   archived: List<Int>,
   archived_at: Map<Int, Int>,
   erased_blocks: Set<Int>,
+  order_times: List<Int>,
 }
 
 pub fn check_timeline(mission: Mission, timeline: Str) -> Findings {
   var asked = List<Asked>(), archived = List<Int>(), erased_blocks = Set<Int>(), now = 0
-  var archived_at = Map<Int, Int>()
+  var archived_at = Map<Int, Int>(), order_times = List<Int>()
   for line in timeline.lines() {
     words = line.words().list()
     if words[0] == "OBSERVATION" { break }  // The catalog follows the timeline.
@@ -65,17 +76,16 @@ pub fn check_timeline(mission: Mission, timeline: Str) -> Findings {
         archived_at[packet] = now
       }
       "ordered" => {
-        erased_blocks.extend(numbers(words[7]))
-        for packet in wanted_packets(mission) {
-          expect archived.has(packet)
-            or not erased_blocks.has(packet / mission.recorder.packets_per_block)
-        }
+        ordered = numbers(words[7])
+        expect ordered == safe_blocks(mission, archived)
+        erased_blocks.extend(ordered)
+        order_times.push(now)
       }
       else => panic("the timeline has an unknown event")
     }
   }
 
-  Findings { asked, archived, archived_at, erased_blocks }
+  Findings { asked, archived, archived_at, erased_blocks, order_times }
 }
 
 fn check_request(mission: Mission, earlier: [Asked], request: Asked, now: Int) {
@@ -88,6 +98,15 @@ fn check_request(mission: Mission, earlier: [Asked], request: Asked, now: Int) {
   same_period = earlier.filter(other => other.period == request.period) + [request]
   expect same_period.size <= period.commands
   expect same_period.sum(other => other.packets.size) <= period.capacity
+}
+
+// In a playback that ran to its end, a period ends with an order just if some block is safe by
+// then.
+pub fn check_order_times(mission: Mission, findings: Findings) {
+  expect findings.order_times == mission.periods.map(period => Int(period.end)).filter(end => {
+    archived = findings.archived_at.filter((_, time) => time <= end).keys()
+    not safe_blocks(mission, archived).is_empty()
+  })
 }
 
 // Rule 4, for a playback that ran to its end. Each period has to serve the observations in turn.

@@ -84,6 +84,11 @@ fn Records.erasable_blocks(self) -> List<Int> {
     }
   }
 
+  // No block is erased unread.
+  claim every block in result {
+    any packet in @archived { packet.number / @mission.recorder.packets_per_block == block }
+  }
+
   @inventory.erasable_blocks()
 }
 

@@ -1,7 +1,7 @@
 // Flies generated missions, and compares the timeline, the archive and the catalog with the rules.
 import random
 import system { FakeDisk, FakeStdout }
-import ./audit { check_choices, check_timeline, wanted_packets }
+import ./audit { check_choices, check_order_times, check_timeline, wanted_packets }
 import ./catalog { Catalog, Status }
 import ./ground { Records }
 import ./mission { Calibration, Chance, Observation, Period, Recorder, Simulation }
@@ -65,6 +65,7 @@ fn fly_and_check(mission: Mission) -> audit.Findings {
   with Ground = Records(mission) {
     playback.run()
     findings = check_timeline(mission, timeline())
+    check_order_times(mission, findings)
     check_choices(mission, findings)
     expect io.read("out/packets.bin") == findings.archived.flat_map(
       number => spacecraft.recorded_packet(mission.recorder, u32(number)).frame()
