@@ -17,17 +17,13 @@
 - Do erase orders count among "the few commands allowed"? Here they don't. A period's limit is on
   its requests, and one erase order follows each period. Otherwise a busy schedule would never free
   any memory.
-- Which packets are "wanted"? Here, those of every observation and calibration that the mission
-  lists, even a calibration that no observation uses. The rest may be erased unread, so an
-  observation that's left out of the file by mistake can be gone after the first period. If "only
-  for data safely received" covers those too, blocks with nothing wanted should be kept.
 - Does a playback have to outlive its process? Here it doesn't, since the spacecraft is simulated
   inside it. A run that's stopped keeps what it archived, and the next run starts over.
 
 ## Rules that must always hold
 1. No packet is asked for again until the earlier request for it has had time to be answered.
-2. No block is ordered erased while it holds a wanted packet that hasn't arrived intact and been
-   saved to disk.
+2. No block is ordered erased unless something in it, and everything wanted in it, has arrived
+   intact and been saved to disk.
 3. No listening period is asked for more packets than it can carry, or with more commands than it
    allows.
 4. An observation that can be finished, with its calibration, is served before one that can't.
@@ -52,5 +48,9 @@
   later periods better able to finish it, or as able, and carries more of the two. A calibration
   that no observation uses comes last of all.
 - Observations and calibrations may share packets, but not names.
-- Each erase order names every erasable block, so it makes up for a lost one. Orders aren't
-  acknowledged, so if the last one is lost, its newest blocks stay on the recorder.
+- A packet is "wanted" if it's part of any listed observation or calibration, used or not.
+- A block is erasable exactly when it holds a wanted packet, and all of its wanted packets are
+  archived. One with nothing wanted is kept, even if it was requested to bridge two gaps.
+- Each erase order names every erasable block, so it makes up for a lost one, and there's no order
+  while none is erasable. Orders aren't acknowledged, so if the last one is lost, its newest blocks
+  stay on the recorder.

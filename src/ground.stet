@@ -1,6 +1,6 @@
 // What the ground knows, which the periods' tasks share.
 import ./catalog { Catalog }
-import ./inventory { Inventory, is_wanted, needs }
+import ./inventory { Inventory, flags_wanted_blocks, is_wanted, needs }
 import ./ledger { Ledger, Request, is_in_time }
 import ./mission { Mission, Seconds }
 import ./packets { Packet }
@@ -14,6 +14,7 @@ pub type Records {
   archived: ProofOnly<List<Packet>> = proof_only([]),  // Every batch that's been stored.
 }
   claim @ledger.light_time == @mission.light_time and @ledger.periods == @mission.periods
+  claim flags_wanted_blocks(@inventory.holds_wanted, @mission)
 
   // A wanted packet is missing until it's been stored.
   claim @inventory.is_missing.size == @mission.recorder.packets
@@ -87,6 +88,18 @@ fn Records.erasable_blocks(self) -> List<Int> {
   // No block is erased unread.
   claim every block in result {
     any packet in @archived { packet.number / @mission.recorder.packets_per_block == block }
+  }
+
+  // A wanted packet's block is kept only while some wanted packet in it hasn't been stored.
+  claim every number in 0..@mission.recorder.packets {
+    block = number / @mission.recorder.packets_per_block
+    if is_wanted(@mission, number) and not result.has(block) {
+      any other in 0..@mission.recorder.packets {
+        other / @mission.recorder.packets_per_block == block
+          and is_wanted(@mission, other)
+          and not is_among(other, @archived)
+      }
+    }
   }
 
   @inventory.erasable_blocks()

@@ -3,7 +3,11 @@
 import ./mission { Mission, Observation, PacketCount }
 import ./spans { Span, covers }
 
-pub type Inventory { pub readonly is_missing: List<Bool>, pub readonly block_size: PacketCount }
+pub type Inventory {
+  pub readonly is_missing: List<Bool>,    // One for each packet.
+  pub readonly holds_wanted: List<Bool>,  // One for each block.
+  pub readonly block_size: PacketCount,
+}
 
 // Is the packet part of the observation, or of its calibration?
 pub spec fn needs(observation: Observation, packet: Int) -> Bool {
@@ -20,6 +24,15 @@ pub spec fn is_wanted(mission: Mission, packet: Int) -> Bool {
     }
 }
 
+pub spec fn flags_wanted_blocks(flags: [Bool], mission: Mission) -> Bool {
+  flags.size == mission.recorder.packets.ceil_div(mission.recorder.packets_per_block)
+    and every block, flag in flags {
+      flag == any packet in 0..mission.recorder.packets {
+        is_wanted(mission, packet) and packet / mission.recorder.packets_per_block == block
+      }
+    }
+}
+
 pub fn Inventory.new(mission: Mission) -> Inventory {
   claim result.is_missing.size == mission.recorder.packets
   claim result.block_size == mission.recorder.packets_per_block
@@ -27,10 +40,24 @@ pub fn Inventory.new(mission: Mission) -> Inventory {
     result.is_missing[packet] == is_wanted(mission, packet)
   }
 
+  claim flags_wanted_blocks(result.holds_wanted, mission)
+
   var is_missing = List.filled(mission.recorder.packets, false)
   for observation in mission.observations { mark_needs(edit is_missing, observation) }
   for calibration in mission.calibrations { mark(edit is_missing, calibration.packets) }
-  Inventory { is_missing, block_size: mission.recorder.packets_per_block }
+
+  block_size = mission.recorder.packets_per_block
+  block_count = is_missing.size.ceil_div(block_size)
+  holds_wanted = List.filled_by(block_count, block => any_in_block(is_missing, block, block_size))
+  Inventory { is_missing, holds_wanted, block_size }
+}
+
+fn any_in_block(flags: [Bool], block: Size, block_size: PacketCount) -> Bool {
+  claim result == any packet, flag in flags { flag and packet / block_size == block }
+
+  start = block * block_size
+  end = min(start + block_size, flags.size)  // The last block may be short.
+  flags[start..end].has(true)
 }
 
 fn mark_needs(edit flags: [Bool], observation: Observation) {
@@ -70,22 +97,19 @@ pub fn Inventory.gaps(self, span: Span) -> List<Span> {
   gaps
 }
 
-// Returns every block that has nothing left to retrieve, even if it's already been erased.
+// Returns every block that holds wanted packets and lacks none, even if it's already been erased.
+// One with nothing wanted is kept, since it may hold an observation that was left out by mistake.
 pub fn Inventory.erasable_blocks(self) -> List<Int> {
-  claim every packet, is_missing in @is_missing {
-    if is_missing { not result.has(packet / @block_size) }
-  }
-
-  claim every block in 0..@is_missing.size.ceil_div(@block_size) {
+  claim every block: Int {
     result.has(block)
-      or any packet, is_missing in @is_missing { is_missing and packet / @block_size == block }
+      == (@holds_wanted.get(block) == true and not any packet, is_missing in @is_missing {
+        is_missing and packet / @block_size == block
+      })
   }
 
   var blocks = List<Int>()
-  for block in 0..@is_missing.size.ceil_div(@block_size) {
-    start = block * @block_size
-    end = min(start + @block_size, @is_missing.size)  // The last block may be short.
-    if not @is_missing[start..end].has(true) { blocks.push(block) }
+  for block, holds_wanted in @holds_wanted {
+    if holds_wanted and not any_in_block(@is_missing, block, @block_size) { blocks.push(block) }
   }
 
   blocks

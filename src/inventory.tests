@@ -6,16 +6,16 @@ fn sample() -> Inventory {
   Inventory(mission_with([observation("map", Span(19, 31), calibrations: [dark])]))
 }
 
-test "one missing packet keeps its block" {
+test "a block is kept if one packet is missing, or if none is wanted" {
   var inventory = sample()
-  expect inventory.erasable_blocks() == [0, 4, 5, 6, 7, 8]
+  expect inventory.erasable_blocks() == []
 
   for packet in 19..29 { inventory.mark_archived(packet) }
-  expect inventory.erasable_blocks() == [0, 1, 4, 5, 6, 7, 8]
+  expect inventory.erasable_blocks() == [1]
 
   inventory.mark_archived(29)
   inventory.mark_archived(94)
-  expect inventory.erasable_blocks() == [0, 1, 2, 4, 5, 6, 7, 8, 9]
+  expect inventory.erasable_blocks() == [1, 2, 9]
 }
 
 test "gaps are the runs of wanted packets that aren't archived" {

@@ -1,7 +1,7 @@
 // Flies generated missions, and compares the timeline, the archive and the catalog with the rules.
 import random
 import system { FakeDisk, FakeStdout }
-import ./audit { check_choices, check_order_times, check_timeline, wanted_packets }
+import ./audit { blocks_of, check_choices, check_order_times, check_timeline, wanted_packets }
 import ./catalog { Catalog, Status }
 import ./ground { Records }
 import ./mission { Calibration, Chance, Observation, Period, Recorder, Simulation }
@@ -119,7 +119,7 @@ test "a crowded mission keeps the rules" (seed: Int, weather: Weather) {
   _ = fly_and_check(Mission { ..mission, simulation: faults(seed, weather) })
 }
 
-test "with time to spare, everything is retrieved and every block is freed" (
+test "with time to spare, all that's wanted is retrieved and just its blocks are freed" (
   drawn: List<Drawn>,
   seed: Int,
 ) {
@@ -127,7 +127,7 @@ test "with time to spare, everything is retrieved and every block is freed" (
   mission = mission_with(observations_of(drawn), periods_of(passes))
   findings = fly_and_check(Mission { ..mission, simulation: faults(seed, :noisy) })
   expect findings.archived.sorted() == wanted_packets(mission)
-  expect findings.erased_blocks.size == 10
+  expect findings.erased_blocks == blocks_of(mission, wanted_packets(mission))
 }
 
 // Flies a mission in clear weather, and returns which observations it completed.
