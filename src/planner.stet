@@ -3,7 +3,7 @@
 import ./inventory { Inventory, is_wanted, needs }
 import ./ledger { Ledger, can_book, is_in_flight }
 import ./mission { Mission, Observation, Period, Seconds }
-import ./selection { Budget, Selection, Turn, includes }
+import ./selection { Budget, Selection, Turn, includes, was_turned_down }
 import ./spans { Span, are_apart, covers, within }
 
 // `size` is how many of the turn's packets there still are to ask for.
@@ -32,6 +32,17 @@ pub fn plan(
           }
         }
       }
+
+  // Each observation is in line for that turn, with just the packets that it still has to ask for.
+  claim before serve_finishable(turns, gaps, _, _, _) {
+    (every observation in mission.observations { is_in_line(observation, turns, mission) })
+      and every packet: Int {
+        covers(gaps, packet)
+          == (is_wanted(mission, packet)
+            and inventory.is_missing.get(packet) == true
+            and not is_in_flight(ledger, packet, now))
+      }
+  }
 
   room = ledger.rooms[index]
   if room.commands == 0 { return [] }
@@ -72,6 +83,17 @@ spec fn finishes(
   }
 }
 
+// The observation has one of the turns, and none of lower priority is ahead of it.
+spec fn is_in_line(observation: Observation, turns: [Turn], mission: Mission) -> Bool {
+  any at, turn in turns {
+    is_turn_of(turn, observation) and every ahead in turns[..at] {
+      any other in mission.observations {
+        is_turn_of(ahead, other) and other.priority >= observation.priority
+      }
+    }
+  }
+}
+
 // `outlook` is a way to finish the observations that `selection` serves, in the remaining periods.
 data FirstTurn { selection: Selection, outlook: Selection }
 
@@ -92,7 +114,13 @@ fn serve_finishable(
     }
   }
 
-  // Every observation is put to the outlook, and those that it takes are offered this period.
+  // Each observation is either in the outlook, or found not to fit beside those that outrank it.
+  claim every at, turn in ranked {
+    includes(result.outlook, turn, open)
+      or was_turned_down(turn, Selection(old remaining), ranked[..at], open)
+  }
+
+  // Those that the outlook takes are offered this period.
   claim any Selection.add_whole_turns(_, judged, _) returned finishable {
     judged == ranked and Selection.add_what_fits_of(_, finishable, open, _) called
   }
@@ -102,9 +130,12 @@ fn serve_finishable(
   FirstTurn { selection, outlook }
 }
 
+spec fn is_turn_of(turn: Turn, observation: Observation) -> Bool {
+  every packet: Int { covers(turn, packet) == needs(observation, packet) }
+}
+
 spec fn is_need_of(need: Need, observation: Observation) -> Bool {
-  need.priority == observation.priority
-    and every packet: Int { covers(need.turn, packet) == needs(observation, packet) }
+  need.priority == observation.priority and is_turn_of(need.turn, observation)
 }
 
 // Puts the highest priority first, and among equals, the one that's closest to being complete.

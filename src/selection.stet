@@ -63,6 +63,34 @@ pub spec fn includes(selection: Selection, turn: Turn, open: [Span]) -> Bool {
   }
 }
 
+// No room was found for the whole turn, by a lower bound or by trying just its gaps. The selection
+// that judged it held nothing but `start` and some of the turns that are `ahead` of it.
+pub spec fn was_turned_down(turn: Turn, start: Selection, ahead: [Turn], open: [Span]) -> Bool {
+  any judge: Selection {
+    grows_from(start, judge, ahead, open) and turned_down(judge, turn, open)
+  }
+}
+
+spec fn turned_down(judge: Selection, turn: Turn, open: [Span]) -> Bool {
+  Selection.may_fit(judge, turn, open, _, _) returned false
+    or any Selection.add_all(tried, gaps) returned fits {
+      tried == judge and not fits and are_gaps_of(gaps, turn, open)
+    }
+}
+
+spec fn are_gaps_of(gaps: [Span], turn: Turn, open: [Span]) -> Bool {
+  every packet: Int {
+    covers(gaps, packet) == (covers(turn, packet) and covers(open, packet))
+  }
+}
+
+// `left` has the turn at this position, and no turn has overtaken it.
+spec fn keeps_place(turns: [Turn], at: Int, left: [Turn]) -> Bool {
+  0 <= at < turns.size and any place, kept in left {
+    kept == turns[at] and every earlier in left[..place] { turns[..at].has(earlier) }
+  }
+}
+
 data Cover { ranges: List<Span>, longest_bridge: Size }
 
 pub fn Selection.new(take budget: Budget) -> Selection {
@@ -103,13 +131,19 @@ pub fn Selection.add_whole_turns(edit self, turns: [Turn], open: [Span]) -> List
   claim grows_from(old self, self, turns, open)
   claim every turn in result { turns.has(turn) and includes(self, turn, open) }
 
+  claim every at, turn in turns {
+    result.has(turn) or was_turned_down(turn, old self, turns[..at], open)
+  }
+
   (prices, spare) = (@command_prices(), @spare())
   var left = List<Turn>()
-  for turn in turns {
-    invariant every kept in left { turns.has(kept) }
+  for done, turn in turns {
+    invariant every kept in left { turns[..done].has(kept) }
+    invariant every at in 0..done {
+      keeps_place(turns, at, left) or turned_down(self, turns[at], open)
+    }
 
-    parts = within(spans.joined(turn), open).flat_map(gap => gap.without(@gaps))
-    if prices.all(price => @least_cost(parts, price) <= spare) { left.push(turn) }
+    if @may_fit(turn, open, prices, spare) { left.push(turn) }
   }
 
   if @add_all(gaps_of_all(left, open)) { return left }
@@ -117,7 +151,42 @@ pub fn Selection.add_whole_turns(edit self, turns: [Turn], open: [Span]) -> List
 
   half = left.size / 2
   first = @add_whole_turns(left[..half], open)
-  first + @add_whole_turns(left[half..], open)
+  second = @add_whole_turns(left[half..], open)
+  prove every at, turn in left[half..] {
+    second.has(turn) or was_turned_down(turn, old self, left[..half + at], open)
+  }
+
+  prove every at, turn in left {
+    first.has(turn) or second.has(turn) or was_turned_down(turn, old self, left[..at], open)
+  }
+
+  prove every at, turn in turns {
+    every place in 0..left.size {
+      if was_turned_down(turn, old self, left[..place], open)
+          and every earlier in left[..place] { turns[..at].has(earlier) } {
+        was_turned_down(turn, old self, turns[..at], open)
+      }
+    }
+  }
+
+  prove every at, turn in turns {
+    if keeps_place(turns, at, left) {
+      first.has(turn) or second.has(turn) or was_turned_down(turn, old self, turns[..at], open)
+    }
+  }
+
+  prove every at, turn in turns {
+    if not keeps_place(turns, at, left) { was_turned_down(turn, old self, turns[..at], open) }
+  }
+
+  first + second
+}
+
+fn Selection.may_fit(self, turn: Turn, open: [Span], prices: [Int], spare: Int) -> Bool {
+  proved require are_apart(open)
+
+  parts = within(spans.joined(turn), open).flat_map(gap => gap.without(@gaps))
+  prices.all(price => @least_cost(parts, price) <= spare)
 }
 
 // Does as `add_what_fits` would for each turn in order.
