@@ -3,7 +3,7 @@
 import ./inventory { Inventory, is_wanted, needs }
 import ./ledger { Ledger, can_book, is_in_flight }
 import ./mission { Mission, Observation, Period, Seconds }
-import ./selection { Budget, Selection, Turn, includes, was_turned_down }
+import ./selection { Budget, Selection, Turn, includes, was_offered_room, was_turned_down }
 import ./spans { Span, are_apart, covers, within }
 
 // `size` is how many of the turn's packets there still are to ask for.
@@ -114,13 +114,14 @@ fn serve_finishable(
     }
   }
 
-  // Each observation is either in the outlook, or found not to fit beside those that outrank it.
+  // Each observation is either served, or found not to fit beside those that outrank it.
   claim every at, turn in ranked {
-    includes(result.outlook, turn, open)
+    (includes(result.outlook, turn, open)
+        and (includes(result.selection, turn, open) or was_offered_room(turn, open)))
       or was_turned_down(turn, Selection(old remaining), ranked[..at], open)
   }
 
-  // Those that the outlook takes are offered this period.
+  // Those that the outlook takes are offered this period in the same order.
   claim any Selection.add_whole_turns(_, judged, _) returned finishable {
     judged == ranked and Selection.add_what_fits_of(_, finishable, open, _) called
   }

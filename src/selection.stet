@@ -78,6 +78,12 @@ spec fn turned_down(judge: Selection, turn: Turn, open: [Span]) -> Bool {
     }
 }
 
+// The turn's gaps were offered whatever room there was, or were all found to be out of reach.
+pub spec fn was_offered_room(turn: Turn, open: [Span]) -> Bool {
+  Selection.can_reach(_, turn, open, _) returned false
+    or any Selection.add_what_fits(_, gaps, _) returned _ { are_gaps_of(gaps, turn, open) }
+}
+
 spec fn are_gaps_of(gaps: [Span], turn: Turn, open: [Span]) -> Bool {
   every packet: Int {
     covers(gaps, packet) == (covers(turn, packet) and covers(open, packet))
@@ -193,13 +199,15 @@ fn Selection.may_fit(self, turn: Turn, open: [Span], prices: [Int], spare: Int) 
 pub fn Selection.add_what_fits_of(edit self, turns: [Turn], open: [Span], later: [Period] = []) {
   proved require are_apart(open)
   claim grows_from(old self, self, turns, open)
+  claim every turn in turns { includes(self, turn, open) or was_offered_room(turn, open) }
 
   reach = @reach()
   var left = List<Turn>()
-  for turn in turns {
+  for done, turn in turns {
     invariant every kept in left { turns.has(kept) }
+    invariant every seen in turns[..done] { left.has(seen) or was_offered_room(seen, open) }
 
-    if not @candidates(within(turn, open), reach).is_empty() { left.push(turn) }
+    if @can_reach(turn, open, reach) { left.push(turn) }
   }
 
   if left is [only] {
@@ -209,6 +217,12 @@ pub fn Selection.add_what_fits_of(edit self, turns: [Turn], open: [Span], later:
     @add_what_fits_of(left[..half], open, later)
     @add_what_fits_of(left[half..], open, later)
   }
+}
+
+fn Selection.can_reach(self, turn: Turn, open: [Span], reach: [Span]) -> Bool {
+  proved require are_apart(open), are_apart(reach)
+
+  not @candidates(within(turn, open), reach).is_empty()
 }
 
 fn gaps_of_all(turns: [Turn], open: [Span]) -> List<Span> {
