@@ -63,15 +63,15 @@ pub spec fn includes(selection: Selection, turn: Turn, open: [Span]) -> Bool {
   }
 }
 
-// No room was found for the whole turn, by a lower bound or by trying just its gaps. The selection
-// that judged it held nothing but `start` and some of the turns that are `ahead` of it.
+// The turn didn't fit in a selection that held only `start` and gaps of the turns `ahead` of it.
 pub spec fn was_turned_down(turn: Turn, start: Selection, ahead: [Turn], open: [Span]) -> Bool {
   any judge: Selection {
-    grows_from(start, judge, ahead, open) and turned_down(judge, turn, open)
+    grows_from(start, judge, ahead, open) and found_no_room(judge, turn, open)
   }
 }
 
-spec fn turned_down(judge: Selection, turn: Turn, open: [Span]) -> Bool {
+// A lower bound ruled the turn out, or its gaps were tried with no other turn's and didn't fit.
+spec fn found_no_room(judge: Selection, turn: Turn, open: [Span]) -> Bool {
   Selection.may_fit(judge, turn, open, _, _) returned false
     or any Selection.add_all(tried, gaps) returned fits {
       tried == judge and not fits and are_gaps_of(gaps, turn, open)
@@ -137,6 +137,7 @@ pub fn Selection.add_whole_turns(edit self, turns: [Turn], open: [Span]) -> List
   claim grows_from(old self, self, turns, open)
   claim every turn in result { turns.has(turn) and includes(self, turn, open) }
 
+  // No turn is skipped, and none loses its room to a later one.
   claim every at, turn in turns {
     result.has(turn) or was_turned_down(turn, old self, turns[..at], open)
   }
@@ -146,7 +147,7 @@ pub fn Selection.add_whole_turns(edit self, turns: [Turn], open: [Span]) -> List
   for done, turn in turns {
     invariant every kept in left { turns[..done].has(kept) }
     invariant every at in 0..done {
-      keeps_place(turns, at, left) or turned_down(self, turns[at], open)
+      keeps_place(turns, at, left) or found_no_room(self, turns[at], open)
     }
 
     if @may_fit(turn, open, prices, spare) { left.push(turn) }
@@ -158,6 +159,8 @@ pub fn Selection.add_whole_turns(edit self, turns: [Turn], open: [Span]) -> List
   half = left.size / 2
   first = @add_whole_turns(left[..half], open)
   second = @add_whole_turns(left[half..], open)
+
+  // What the first half added was ahead of the second, so the claim holds of `left`.
   prove every at, turn in left[half..] {
     second.has(turn) or was_turned_down(turn, old self, left[..half + at], open)
   }
@@ -166,6 +169,7 @@ pub fn Selection.add_whole_turns(edit self, turns: [Turn], open: [Span]) -> List
     first.has(turn) or second.has(turn) or was_turned_down(turn, old self, left[..at], open)
   }
 
+  // Whatever is ahead of a turn in `left` is ahead of it in `turns` too.
   prove every at, turn in turns {
     every place in 0..left.size {
       if was_turned_down(turn, old self, left[..place], open)
@@ -179,10 +183,6 @@ pub fn Selection.add_whole_turns(edit self, turns: [Turn], open: [Span]) -> List
     if keeps_place(turns, at, left) {
       first.has(turn) or second.has(turn) or was_turned_down(turn, old self, turns[..at], open)
     }
-  }
-
-  prove every at, turn in turns {
-    if not keeps_place(turns, at, left) { was_turned_down(turn, old self, turns[..at], open) }
   }
 
   first + second
