@@ -1,25 +1,5 @@
 # Notes
 
-## Open questions
-- Should the planner search for a whole schedule, and not plan one period at a time? Here it
-  doesn't, since that's as hard as packing bins, and any loss spoils the schedule. So before the
-  last period, "can be finished" is a guess, and with few commands that can cost a completion even
-  when nothing is lost:
-  - Two periods carry 20 packets and one command each. An observation of 30 with a calibration of 5
-    elsewhere needs three commands, but seems to fit. It's served, and neither it nor a less
-    important one of 40 is completed.
-  - One period carries 500 packets and the next 10, with one command each. An observation of 10
-    takes the first, so a less important one of 500 isn't completed, though both could have been.
-  - An observation with several calibrations occasionally misses the only schedule that finishes it.
-- Should a near miss get what's left before a hopeless observation does? Here they both "can't be
-  finished", and go by priority. If the guess was wrong, the near miss may then lack just the packet
-  that a hopeless one took. The other way, more important observations would get less.
-- Do erase orders count among "the few commands allowed"? Here they don't. A period's limit is on
-  its requests, and one erase order follows each period. Otherwise a busy schedule would never free
-  any memory.
-- Does a playback have to outlive its process? Here it doesn't, since the spacecraft is simulated
-  inside it. A run that's stopped keeps what it archived, and the next run starts over.
-
 ## Rules that must always hold
 1. No packet is asked for again until the earlier request for it has had time to be answered.
 2. No block is ordered erased unless something in it, and everything wanted in it, has arrived
@@ -41,6 +21,7 @@
 - "Can be finished" means that what's missing and not in flight fits the remaining periods' total
   capacity and commands, after the finishable observations that rank higher. It allows for no
   further losses, and for no bridge across a packet that's still in flight at the last uplink.
+- Observations that can't be finished go by priority, near miss or not.
 - "Served before" means that a packet is left out only if it wouldn't fit beside what its own
   observation, and those that go before it, were given in that period.
 - Equal priorities go to the observation with the fewest packets left to ask for, and then to the
@@ -55,3 +36,4 @@
 - Each erase order names every erasable block, so it makes up for a lost one, and there's no order
   while none is erasable. Orders aren't acknowledged, so if the last one is lost, its newest blocks
   stay on the recorder.
+- Erase orders don't count against a period's commands.

@@ -207,7 +207,7 @@ test "two periods can each take a calibration and fill up with the observation" 
   expect completed(mission_with([map], periods), "out") == [true]
 }
 
-// Over several periods, "can be finished" is a guess, and this doesn't hold. See NOTES.md.
+// Over several periods, "can be finished" is a guess, and this doesn't hold. See README.md.
 test "in the only period, a hopeless observation costs no other one its completion" (
   drawn: List<Drawn>,
   pass: Pass,
