@@ -6,8 +6,8 @@
    intact and been saved to disk.
 3. No listening period is asked for more packets than it can carry, or with more commands than it
    allows.
-4. An observation that can be finished, with its calibration, is served before one that can't, and is
-   never passed over without being judged.
+4. An observation that can be finished, with its calibration, is served before one that can't, and
+   is never passed over without being judged.
 5. The catalog calls an observation complete only if all of it and all of its calibration are in the
    archive.
 
