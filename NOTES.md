@@ -1,6 +1,14 @@
 # Notes
 
+## Open questions
+- A playback is paused between periods, and all the later ones are then removed. Does it go back to
+  its last period's end? For now it stays where it stood, since mission time never runs backward.
+- A crash can leave intact frames at the end of packets.bin that were never counted as archived.
+  Should they be kept even if the new plan doesn't want them? For now they're cut off with the
+  damaged ones. Their answer is still in flight, so they're stored again if they're still wanted.
+
 ## Rules that must always hold
+These hold across all the runs of a playback, whatever was edited between them.
 1. No packet is asked for again until the earlier request for it has had time to be answered.
 2. No block is ordered erased unless something in it, and everything wanted in it, has arrived
    intact and been saved to disk.
@@ -10,6 +18,10 @@
    is never passed over without being judged.
 5. The catalog calls an observation complete only if all of it and all of its calibration are in the
    archive.
+6. However often and however a playback is stopped, resuming it with the same mission ends with the
+   same packets.bin and catalog.json, byte for byte, as one unbroken run.
+7. No resume loses an archived packet, stores one twice, or forgets a command that left.
+8. A resume that's refused leaves the folder as it was.
 
 ## Other rules
 - A period's requests leave exactly one round trip before it starts, and fill its slots in packet
@@ -37,3 +49,13 @@
   while none is erasable. Orders aren't acknowledged, so if the last one is lost, its newest blocks
   stay on the recorder.
 - Erase orders don't count against a period's commands.
+- After a signal, a failure or a crash, a playback stands at the last event that it recorded, or
+  where that run began. Other events at that same time may be still to come, under the new plan.
+- An event is recorded before it's printed. So no timeline repeats one, but a crash or a failure
+  between the two leaves it out of them all.
+- "Wanted" and "erasable" go by the mission file of the run at hand. So once nothing in a block is
+  listed, orders stop naming it, though it still counts as having been ordered erased.
+- A mission file that's invalid by itself is refused for that, before it's compared with the past.
+- With `--speed`, a run lasts until the time at which it will stand, even if nothing happens then.
+- Only a run that reaches its `--until` prints `paused at`.
+- A journal that's damaged anywhere but at its end is refused.
