@@ -7,35 +7,57 @@ import ./spacecraft { Command, Spacecraft, Transmission }
 
 pub const spacecraft_task = 0
 
+data Uplink { command: Command, sent: Seconds }
+
 pub type Space {
   light_time: Seconds,
   faults: Simulation,
-  luck: random.Rng,
-  uplink: Deque<Command> = Deque(),
+  craft: Spacecraft,
+  uplink: Deque<Uplink> = Deque(),
   downlink: Deque<Transmission> = Deque(),  // In order of time, since periods don't overlap.
 }
 
-pub shared port Link = Space { send_up, next_command, send_down, next_frame }
+pub shared port Link = Space { send_up, deliver_next, next_frame }
 
 pub fn Space.new(mission: Mission) -> Space {
-  faults = mission.simulation
-  Space { light_time: mission.light_time, faults, luck: random.new(faults.seed) }
+  Space { light_time: mission.light_time, faults: mission.simulation, craft: Spacecraft(mission) }
 }
 
-// Returns when the command will arrive, or none if it's lost.
-fn Space.send_up(edit self, take command: Command, now: Seconds) -> Seconds? {
-  if @luck.chance(@faults.command_loss) { return none }
-  @uplink.push_back(command)
+// Returns when the command will arrive, unless it's lost.
+fn Space.send_up(edit self, take command: Command, now: Seconds) -> Seconds {
+  @uplink.push_back(Uplink { command, sent: now })
   now + @light_time
 }
 
-fn Space.next_command(edit self) -> Command? { @uplink.pop_front() }
+fn Space.deliver_next(edit self) {
+  next = @uplink.pop_front() else panic("each of the spacecraft's alarms is for a command")
+  @deliver(next.command, next.sent)
+}
 
-fn Space.send_down(edit self, take transmission: Transmission) {
-  if @luck.chance(@faults.packet_loss) { return }
-  if @luck.chance(@faults.packet_damage) {
-    position = @luck.below(transmission.frame.size)
-    transmission.frame[position] ^= u8(@luck.between(1, 255))
+fn Space.deliver(edit self, command: Command, sent: Seconds) {
+  var luck = luck_of(command, sent, @faults.seed)
+  if luck.chance(@faults.command_loss) { return }
+  transmissions = @craft.obey(command)
+  for transmission in take transmissions { @send_down(transmission, edit luck) }
+}
+
+// Each command has luck of its own, so its fate and its answer's can be worked out again without
+// those of the earlier ones. No two commands share both a time and a place in the uplink.
+fn luck_of(command: Command, sent: Seconds, seed: Int) -> random.Rng {
+  place = match command {
+    :erase(_) => 0
+    :play(_, _, first_slot) => 1 + first_slot
+  }
+
+  var at_that_time = random.stream(seed, sent)
+  random.stream(at_that_time.next(), place)
+}
+
+fn Space.send_down(edit self, take transmission: Transmission, edit luck: random.Rng) {
+  if luck.chance(@faults.packet_loss) { return }
+  if luck.chance(@faults.packet_damage) {
+    position = luck.below(transmission.frame.size)
+    transmission.frame[position] ^= u8(luck.between(1, 255))
   }
 
   @downlink.push_back(transmission)
@@ -48,20 +70,16 @@ fn Space.next_frame(edit self, now: Seconds) -> List<u8>? {
 
 // Sends a command from the ground, which never learns whether it arrived.
 pub fn send(take command: Command) {
-  if Link.send_up(command, MissionClock.now()) is some(arrival) {
-    MissionClock.set_alarm(spacecraft_task, arrival)
-  }
+  MissionClock.set_alarm(spacecraft_task, Link.send_up(command, MissionClock.now()))
 }
 
 // Returns the next frame that has reached the ground, without waiting for one.
 pub fn receive() -> List<u8>? { Link.next_frame(MissionClock.now()) }
 
 // The far end of the link, which obeys each command as it arrives, until it's canceled.
-pub fn fly(take craft: Spacecraft) {
+pub fn fly() {
   loop {
     mission_clock.wait_for_alarm(spacecraft_task) catch Interrupted(_) { return }
-    command = Link.next_command() else panic("each of the spacecraft's alarms is for a command")
-    transmissions = craft.obey(command)
-    for transmission in take transmissions { Link.send_down(transmission) }
+    Link.deliver_next()
   }
 }

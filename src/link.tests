@@ -21,7 +21,7 @@ fn heard_by(time: Seconds, simulation: Simulation = Simulation {}) -> List<Bool>
           () => mission_clock.keep_time(none),
         )
       },
-      () => fly(Spacecraft(mission)),
+      () => fly(),
     )
   }
 
@@ -38,4 +38,30 @@ test "commands and frames can be lost, and frames damaged" {
   expect heard_by(1100, Simulation { command_loss: 1.0 }).is_empty()
   expect heard_by(1100, Simulation { packet_loss: 1.0 }).is_empty()
   expect heard_by(1100, Simulation { packet_damage: 1.0 }) == [false, false]
+}
+
+fn stormy_space(seed: Int) -> Space {
+  simulation = Simulation { seed, command_loss: 0.5, packet_loss: 0.3, packet_damage: 0.3 }
+  Space(Mission { ..mission_with([]), simulation })
+}
+
+test "an answer's losses don't depend on the commands before it" (seed: Int) {
+  var alone = stormy_space(seed), second = stormy_space(seed)
+  second.deliver(:play(Span(0, 20), period(1000, 40, 2), 0), 0)
+  second.downlink.clear()
+
+  play = Command.play(Span(30, 50), period(1000, 40, 2), 20)
+  alone.deliver(play, 0)
+  second.deliver(play, 0)
+  expect alone.downlink == second.downlink
+}
+
+test "commands that share a time, or a slot, don't share their luck" {
+  var together = stormy_space(1), apart = stormy_space(1)
+  for n in 0..1000 {
+    together.deliver(:play(Span(0, 1), period(2000, 1000, 1000), n), 0)
+    apart.deliver(:play(Span(0, 1), period(2000, 1000, 1000), 0), n)
+  }
+
+  expect 300 < together.downlink.size < 400 and 300 < apart.downlink.size < 400
 }

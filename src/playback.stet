@@ -8,7 +8,6 @@ import ./link { Link, Space }
 import ./mission { Mission, time_text }
 import ./mission_clock { Alarms, MissionClock, Speed, keep_time, sleep_until }
 import ./packets { Packet, intact_packet }
-import ./spacecraft { Spacecraft }
 import ./spans { runs_text }
 
 pub data Playback { mission: Mission, archive: Archive, speed: Speed?, shows_timeline: Bool }
@@ -21,7 +20,7 @@ pub fn Playback.run(self) {
         () => keep_time(@speed),
         () => tasks.each_index(period_count, index => @run_period(index)),
       ),
-      () => link.fly(Spacecraft(@mission)),
+      () => link.fly(),
     )
   }
 }

@@ -7,6 +7,7 @@ import ./ground { Records }
 import ./mission { Calibration, Chance, Observation, Period, Recorder, Simulation }
 import ./samples { mission_with, observation, period }
 import ./spans { Span }
+import ./spacecraft
 
 with Fs, Disk, FileInfo, FileControl = FakeDisk.new(), Stdout = FakeStdout.new()
 

@@ -15,13 +15,14 @@ expect_exit() {
 # The pace of a playback doesn't change what happens.
 "$PROGRAM" "$mission" fast --timeline > fast.out
 "$PROGRAM" "$mission" paced --timeline --speed 500000 > paced.out
-grep -qx '5 complete, 1 partial, 0 unretrieved' fast.out
+grep -qx '4 complete, 2 partial, 0 unretrieved' fast.out
 cmp fast.out paced.out
 
 # An observation that's left out of the file keeps blocks 8 and 9, which it has to itself.
 grep -v closest-mosaic "$mission" > forgetful.json
 "$PROGRAM" forgetful.json forgetful --timeline > forgetful.out
-grep -q 'period 1  ordered erasure of blocks 10-11$' forgetful.out
+grep -q 'period 1  ordered erasure of blocks 10$' forgetful.out
+grep -q 'period 6  ordered erasure of blocks 0-7,10-14,29-30$' forgetful.out
 
 # An archive is never overwritten.
 expect_exit 2 "$PROGRAM" "$mission" fast
