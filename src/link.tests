@@ -18,7 +18,7 @@ fn heard_by(time: Seconds, simulation: Simulation = Simulation {}) -> List<Bool>
             while receive() is some(frame) { heard.push(packets.intact_packet(frame) is not none) }
             MissionClock.fall_asleep(1)
           },
-          () => mission_clock.keep_time(none),
+          () => mission_clock.keep_time(none, time),
         )
       },
       () => fly(),

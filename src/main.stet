@@ -1,4 +1,4 @@
-// flyby MISSION ARCHIVE [--speed N] [--timeline]
+// flyby MISSION ARCHIVE [--speed N] [--timeline] [--until TIME]
 //
 // Plays back a simulated spacecraft's recorder into the folder ARCHIVE, and prints a catalog.
 import cli
@@ -11,8 +11,9 @@ import ./catalog { Catalog }
 import ./ground { Ground, Records }
 import ./inventory { Inventory }
 import ./link
+import ./mission { time_text }
 import ./mission_clock { Speed }
-import ./mission_file
+import ./mission_file { Time }
 import ./playback { Playback }
 
 // Nothing gets around the claims on these functions.
@@ -30,9 +31,12 @@ data Options {
   archive: cli.File,  // the folder for packets.bin and catalog.json
   speed: Speed?,      // run N times faster than life, and not as fast as possible
   timeline: Bool,     // print each request, answer and erase order as it happens
+  until: Time?,       // pause after all that happens by this mission time, such as 4h30m
 }
 
-Options is cli.Cli { mission as "MISSION", archive as "ARCHIVE" }
+Options is cli.Cli {
+  mission as "MISSION", archive as "ARCHIVE", until as "--until TIME"
+}
 
 fn report_error(exit_code: u8, message: Str) -> u8 {
   io.report(exit_code, "flyby: {system.unquoted_line(message)}")
@@ -74,9 +78,15 @@ fn play_and_catalog(playback: Playback) -> u8 {
 
   with Ground = Records(playback.mission) {
     var exit_code = play_until_signal(playback)
+    is_paused = exit_code == 0 and playback.stop_time() < playback.mission.end()
     catalog = Ground.catalog()
     playback.archive.save_catalog(catalog) catch e { exit_code = report_error(1, "{e}") }
-    io.write_stdout(catalog.summary()) catch e {
+    {
+      io.write_stdout(catalog.summary())
+      if is_paused {
+        io.write_stdout("paused at {time_text(playback.stop_time())}\n")
+      }
+    } catch e {
       exit_code = report_error(1, "output was lost: {e}")
     }
 
@@ -90,6 +100,13 @@ fn main() -> u8 {
   mission = mission_file.parse(source) catch e { return report_error(2, e.reason) }
   archive = Archive.create(options.archive.path()) catch e { return report_error(2, "{e}") }
 
-  playback = Playback { mission, archive, speed: options.speed, shows_timeline: options.timeline }
+  playback = Playback {
+    mission,
+    archive,
+    until: options.until?.seconds,
+    speed: options.speed,
+    shows_timeline: options.timeline,
+  }
+
   play_and_catalog(playback)
 }

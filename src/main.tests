@@ -56,6 +56,44 @@ test "a playback archives what it can, and ends with a catalog" with scenarios {
   })
 }
 
+test "a pause comes after all that happens at its time" with scenarios {
+  with_tool(() => {
+    expect run_command("mission.json out --timeline --until 5h") == CommandResult {
+      stdout: """
+          0h00m00s  period 1  requested 0-14, due 5h00m00s
+          2h00m00s  period 2  requested 15-29, due 7h00m00s
+          5h00m00s  period 1  archived 0-14 (0 damaged, 0 not needed)
+          5h00m00s  period 1  ordered erasure of blocks 0
+        OBSERVATION  STATUS       PACKETS  LACKS CALIBRATION
+        map          partial        10/20
+        dust         unretrieved     0/35
+
+        0 complete, 1 partial, 1 unretrieved
+        paused at 5h00m00s
+
+        """,
+    }
+
+    expect saved_catalog() is some(saved) and saved.observations[0].archived == 10
+  })
+}
+
+test "a playback is paused only if a period is unfinished" with scenarios {
+  with_tool(() => {
+    expect run_command("mission.json a --until 6h59m59s").stdout.ends_with("paused at 6h59m59s\n")
+    expect run_command("mission.json b --until 7h") == CommandResult { stdout: small_summary }
+    expect run_command("mission.json c --until 2d") == CommandResult { stdout: small_summary }
+  })
+}
+
+test "a pause's time is written as in the mission file" with scenarios {
+  time = each("soon", "1.5s", "-1h")
+  with_tool(() => {
+    refusal = run_command("mission.json out --until={time}")
+    expect refusal.exit_code == 2 and refusal.stderr.contains("such as 4h30m")
+  })
+}
+
 test "a mission that's missing or invalid is refused" with scenarios {
   with_tool(() => {
     expect run_command("x out")

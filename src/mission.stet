@@ -51,6 +51,8 @@ pub data Mission {
 // Returns the last time at which requests can leave and still be answered as the period starts.
 pub fn Mission.uplink_time(self, period: Period) -> Seconds { period.start - 2 * @light_time }
 
+pub fn Mission.end(self) -> Seconds { @periods.last()?.end else 0 }
+
 // Writes a time as a mission file would, such as 4h30m00s.
 pub fn time_text(time: Seconds) -> Text {
   "{time / 3600}h{(time / 60 % 60).zero_pad(2)}m{(time % 60).zero_pad(2)}s"

@@ -70,13 +70,16 @@ pub fn sleep_until(task: Size, time: Seconds) {
 // How many seconds of mission time pass in a real one.
 pub type Speed = Int where it >= 1
 
-// Rings the alarms in order until none are left. With no speed, it doesn't pause between them.
-pub fn keep_time(speed: Speed?) {
+// Rings the alarms in order, up to and including those at `end`. With no speed, it doesn't pause
+// between them.
+pub fn keep_time(speed: Speed?, end: Seconds) {
   started = Clock.monotonic()
   while all_asleep.wait_until(() => MissionClock.is_idle()) {
-    next = MissionClock.next_time() else return
+    alarm_time = MissionClock.next_time()
+    next = min(alarm_time else end, end)
     pause = speed.map(factor => started + Duration.from_seconds(next) / factor - Clock.monotonic())
     if tasks.sleep(pause else 0s) is not :woke { break }
+    if alarm_time != next { return }
     MissionClock.ring()
   }
 

@@ -9,10 +9,10 @@ fn Entries.text(self) -> Text { @lines.join(" ") }
 shared port Diary = Entries { note, text }
 
 // Runs a task for each list of times, and returns who woke when.
-fn wakings(times: [List<Seconds>], speed: Speed? = none) -> Text {
+fn wakings(times: [List<Seconds>], speed: Speed? = none, end: Seconds = 7200) -> Text {
   with MissionClock = Alarms(times.size), Diary = Entries {} {
     _ = tasks.all(
-      () => keep_time(speed),
+      () => keep_time(speed, end),
       () => tasks.each_index(times.size, task => {
         for time in times[task] {
           sleep_until(task, time)
@@ -37,6 +37,18 @@ test "a speed ties mission time to real time" {
   started = Clock.monotonic()
   _ = wakings([[3600], [7200]], 3600)
   expect Clock.monotonic() - started == 2s + 1ms
+}
+
+test "the alarms at the end ring, and later ones don't" {
+  with MissionClock = Alarms(1) {
+    tasks.cancel_when(
+      () => keep_time(none, 5),
+      () => for time in [4, 5, 5, 6] {
+        sleep_until(0, time) catch Interrupted(_) {}
+      },
+    )
+    expect MissionClock.now() == 5 and MissionClock.next_time() == 6
+  }
 }
 
 test "a cancel interrupts the sleepers" {

@@ -14,13 +14,13 @@ fn is_name(text: Str) -> Bool {
   not text.is_blank() and not text.chars.any(char => char.is_unsafe_to_print())
 }
 
-data Time { seconds: Seconds }
+pub data Time { seconds: Seconds }
 
-Time is Shown {
+pub Time is Shown {
   fn text(self) -> Text { time_text(@seconds) }
 }
 
-Time is FromText {
+pub Time is FromText {
   misfit = "must be a time in whole seconds, such as 4h30m"
 
   fn read(text: Str) -> Time? {

@@ -5,23 +5,35 @@ import tasks
 import ./archive { Archive }
 import ./ground { Ground }
 import ./link { Link, Space }
-import ./mission { Mission, time_text }
+import ./mission { Mission, Seconds, time_text }
 import ./mission_clock { Alarms, MissionClock, Speed, keep_time, sleep_until }
 import ./packets { Packet, intact_packet }
 import ./spans { runs_text }
 
-pub data Playback { mission: Mission, archive: Archive, speed: Speed?, shows_timeline: Bool }
+pub data Playback {
+  mission: Mission,
+  archive: Archive,
+  until: Seconds? = none,
+  speed: Speed?,
+  shows_timeline: Bool,
+}
+
+// Returns where the playback will stand, if nothing cuts this run short.
+pub fn Playback.stop_time(self) -> Seconds { min(@until else @mission.end(), @mission.end()) }
+
+data TimeIsUp {}
 
 pub fn Playback.run(self) {
   period_count = @mission.periods.size
   with MissionClock = Alarms(period_count + 1), Link = Space(@mission) {
-    _ = tasks.cancel_when(
-      () => tasks.all(
-        () => keep_time(@speed),
-        () => tasks.each_index(period_count, index => @run_period(index)),
-      ),
+    _ = tasks.all(
+      () => {
+        keep_time(@speed, @stop_time())
+        fail TimeIsUp {}  // This cancels the tasks that are left, which are all asleep.
+      },
+      () => tasks.each_index(period_count, index => @run_period(index)),
       () => link.fly(),
-    )
+    ) catch TimeIsUp(_) {}
   }
 }
 
