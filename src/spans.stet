@@ -1,4 +1,5 @@
 // Runs of consecutive packet or block numbers.
+import json { Json }
 
 // A frame has 32 bits for its packet's number.
 pub const max_packets = 1 << 32
@@ -7,6 +8,8 @@ pub type Boundary = Int where 0 <= it <= max_packets
 
 // The numbers from `start` up to `end`, which isn't one of them.
 pub data Span { start: Boundary, end: Boundary } where start < end
+
+pub Span is Json
 
 pub fn Span.new(start: Boundary, end: Boundary) -> Span {
   require start < end

@@ -1,0 +1,29 @@
+const sample: List<Entry> = [
+  Entry { time: 5, event: :answered([Span(0, 4), Span(7, 8)]) },
+  Entry { time: 9, event: :period_ended([Span(1, 2)]) },
+  Entry { time: 9, event: :run_ended },
+]
+
+fn written(entries: [Entry]) -> List<u8> { entries.flat_map(entry => entry.line().into_bytes()) }
+
+test "entries read back" (entries: List<Entry>) { expect parse(written(entries)) == entries }
+
+test "a torn last line is left out" {
+  whole = written(sample)
+  for size in written(sample[..2]).size..whole.size - 1 {
+    expect parse(whole[..size]) == sample[..2]
+    expect parse(whole[..size] + [0] + whole[size + 1..]) == sample[..2]
+  }
+}
+
+test "damage to an earlier line isn't taken for the journal's end" {
+  for at in 0..sample[0].line().size {
+    var source = written(sample)
+    source[at] ^= 1
+    expect parse(source) fails Damaged {}
+  }
+}
+
+test "an intact line that can't be understood isn't taken for a torn one" {
+  expect parse("{checksum("[]")} []\n") fails Damaged {}
+}
