@@ -5,16 +5,18 @@ import ./ledger { Ledger, Request, is_in_time }
 import ./mission { Mission, Seconds }
 import ./packets { Packet }
 import ./planner
-import ./spans { max_packets }
+import ./spans { Span, are_apart, covers, max_packets }
 
 pub type Records {
   mission: Mission,
   inventory: Inventory,
   ledger: Ledger,
+  last_order: List<Span> = [],  // The blocks of this run's latest erase order.
   archived: ProofOnly<List<Packet>> = proof_only([]),  // Every batch that's been stored.
 }
   claim @ledger.light_time == @mission.light_time and @ledger.periods == @mission.periods
   claim flags_wanted_blocks(@inventory.holds_wanted, @mission)
+  claim are_apart(@last_order)
 
   // A wanted packet is missing until it's been stored.
   claim @inventory.is_missing.size == @mission.recorder.packets
@@ -27,7 +29,14 @@ spec fn is_among(number: Int, batch: [Packet]) -> Bool {
   any packet in batch { packet.number == number }
 }
 
-pub shared port Ground = Records { book, is_missing, mark_archived, erasable_blocks, catalog }
+pub shared port Ground = Records {
+  book,
+  is_missing,
+  mark_archived,
+  erasable_blocks,
+  note_order,
+  catalog,
+}
 
 pub fn Records.new(mission: Mission) -> Records {
   claim identical(result.mission, mission) and result.archived.is_empty()
@@ -103,6 +112,18 @@ fn Records.erasable_blocks(self) -> List<Int> {
   }
 
   @inventory.erasable_blocks()
+}
+
+// Returns the blocks that this order adds to the run's last one. That's all that the journal keeps,
+// since every order repeats the earlier ones.
+fn Records.note_order(edit self, blocks: [Int]) -> List<Span> {
+  claim every block: Int {
+    covers(@last_order, block) == blocks.has(block)
+      and covers(result, block) == (blocks.has(block) and not covers(old @last_order, block))
+  }
+
+  earlier = replace(edit @last_order, spans.runs(blocks))
+  @last_order.flat_map(span => span.without(earlier))
 }
 
 fn Records.catalog(self) -> Catalog {

@@ -17,13 +17,22 @@ import ./mission_file { Time }
 import ./playback { Playback }
 
 // Nothing gets around the claims on these functions.
-claim never uses link.send except [Playback.run_period]
-claim never uses link.Space.send_up except [Playback.run_period]
-claim never uses Records.book except [Playback.run_period]
+claim never uses link.send except [Playback.send_requests, Playback.end_period]
+claim never uses link.Space.send_up except [Playback.send_requests, Playback.end_period]
+claim never uses Records.book except [Playback.send_requests]
+claim never uses Playback.send_requests except [Playback.run_period]
+claim never uses Playback.end_period except [Playback.run_period]
 claim never uses Inventory.mark_archived except [Playback.archive_arrivals]
 claim never uses Archive.store except [Playback.archive_arrivals]
 claim never uses Archive.save_catalog except [play_and_catalog]
-claim never uses files except [files.read, Archive.create, Archive.store, Archive.save_catalog]
+
+claim never uses files except [
+  files.read,
+  Archive.create,
+  Archive.record,
+  Archive.store,
+  Archive.save_catalog,
+]
 
 // Plays back a simulated spacecraft's recorder, and catalogs the observations that were retrieved.
 data Options {
@@ -98,7 +107,9 @@ fn main() -> u8 {
   options = cli.read<Options>("flyby") catch e { return cli.report(e) }
   source = io.read(options.mission.path()) catch e { return report_error(2, "{e}") }
   mission = mission_file.parse(source) catch e { return report_error(2, e.reason) }
-  archive = Archive.create(options.archive.path()) catch e { return report_error(2, "{e}") }
+  archive = Archive.create(options.archive.path(), mission) catch e {
+    return report_error(2, "{e}")
+  }
 
   playback = Playback {
     mission,

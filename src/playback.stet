@@ -4,11 +4,13 @@ import io
 import tasks
 import ./archive { Archive }
 import ./ground { Ground }
+import ./journal { Entry, Event }
+import ./ledger { Request }
 import ./link { Link, Space }
 import ./mission { Mission, Seconds, time_text }
 import ./mission_clock { Alarms, MissionClock, Speed, keep_time, sleep_until }
 import ./packets { Packet, intact_packet }
-import ./spans { runs_text }
+import ./spans { covers, runs, runs_text }
 
 pub data Playback {
   mission: Mission,
@@ -35,9 +37,33 @@ pub fn Playback.run(self) {
       () => link.fly(),
     ) catch TimeIsUp(_) {}
   }
+
+  @archive.record(Entry { time: @stop_time(), event: :run_ended })
 }
 
+// A signal doesn't interrupt a step, so that what the journal has, the timeline has too.
 fn Playback.run_period(self, index: Size) {
+  claim Playback.send_requests.calls.size <= 1 and Playback.end_period.calls.size <= 1
+  claim before Playback.send_requests(_, sent_index) { sent_index == index }
+  claim before Playback.end_period(_, _) { Playback.send_requests returned _ }
+  claim if succeeds { Playback.send_requests returned _ }
+
+  period = @mission.periods[index]
+  task = link.spacecraft_task + 1 + index
+
+  sleep_until(task, @mission.uplink_time(period))
+  awaited = as_cleanup(() => @send_requests(index))
+  for request in awaited {
+    sleep_until(task, request.due)
+    as_cleanup(() => @archive_arrivals(index))
+  }
+
+  sleep_until(task, period.end)
+  as_cleanup(() => @end_period(index))
+  MissionClock.fall_asleep(task)
+}
+
+fn Playback.send_requests(self, index: Size) -> List<Request> {
   // The period's requests are booked once, at the clock's time.
   claim Ground.book.calls.size <= 1
   claim before Ground.book(booked_index, now) {
@@ -45,54 +71,77 @@ fn Playback.run_period(self, index: Size) {
   }
 
   // The nth command is the nth request, with its own period and slots, and it leaves before the
-  // task next sleeps. Any command after those erases the blocks just found erasable.
+  // task next sleeps.
+  claim never uses sleep_until
   claim before Link.send_up(command, _) {
-    last Ground.book returned booked and match command {
-      :play(asked, period, slot) => booked.get(Link.send_up.calls.size) is some(request)
-        and request.packets == asked
-        and request.first_slot == slot
-        and @mission.periods.get(index) == period
-        and sleep_until.calls.size == 1
-      :erase(ordered) => Link.send_up.calls.size == booked.size
-        and last Ground.erasable_blocks returned erasable
-        and erasable == ordered
-    }
+    last Ground.book returned booked
+      and booked.get(Link.send_up.calls.size) is some(request)
+      and command is :play(asked, period, slot)
+      and request.packets == asked
+      and request.first_slot == slot
+      and @mission.periods.get(index) == period
+  }
+
+  // No request leaves until the journal has it.
+  claim before Link.send_up(_, _) {
+    last Ground.book returned booked
+      and last Archive.record(_, entry) returned _
+      and entry.event is :requested(recorded)
+      and recorded == booked
   }
 
   // No request is left unsent.
   claim if succeeds {
-    last Ground.book returned booked and Link.send_up.calls.size >= booked.size
+    last Ground.book returned booked and Link.send_up.calls.size == booked.size and result == booked
   }
 
-  period = @mission.periods[index]
-  task = link.spacecraft_task + 1 + index
-
-  sleep_until(task, @mission.uplink_time(period))
   requests = Ground.book(index, MissionClock.now())
+  @record(:requested(requests))
   for request in requests {
-    link.send(:play(request.packets, period, request.first_slot))
+    link.send(:play(request.packets, @mission.periods[index], request.first_slot))
     @report(index, "requested {request.packets}, due {time_text(request.due)}")
   }
 
-  for request in requests {
-    sleep_until(task, request.due)
-    @archive_arrivals(index)
+  requests
+}
+
+// The order repeats the earlier ones, in case they were lost.
+fn Playback.end_period(self, index: Size) {
+  // The only command erases the blocks just found erasable.
+  claim Link.send_up.calls.size <= 1
+  claim before Link.send_up(command, _) {
+    command is :erase(ordered)
+      and last Ground.erasable_blocks returned erasable
+      and erasable == ordered
   }
 
-  // The order repeats the earlier ones, in case they were lost.
-  sleep_until(task, period.end)
+  // It doesn't leave until the journal has the blocks that it adds.
+  claim before Link.send_up(command, _) {
+    command is :erase(ordered)
+      and last Ground.note_order(noted) returned added
+      and noted == ordered
+      and last Archive.record(_, entry) returned _
+      and entry.event is :period_ended(recorded)
+      and recorded == added
+  }
+
   blocks = Ground.erasable_blocks()
+  @record(:period_ended(Ground.note_order(blocks)))
   if not blocks.is_empty() {
     link.send(:erase(blocks))
-    @report(index, "ordered erasure of blocks {runs_text(blocks)}")
+    @report(index, "ordered erasure of blocks {runs_text(runs(blocks))}")
   }
-
-  MissionClock.fall_asleep(task)
 }
 
 spec fn has_arrived(packet: Packet) -> Bool {
   (any link.receive returned some(frame) { intact_packet(frame) == packet })
     and Ground.is_missing(packet.number) returned true
+}
+
+spec fn lists(entry: Entry, batch: [Packet]) -> Bool {
+  entry.event is :answered(archived) and every number: Int {
+    covers(archived, number) == any packet in batch { packet.number == number }
+  }
 }
 
 fn Playback.archive_arrivals(self, index: Size) {
@@ -101,9 +150,17 @@ fn Playback.archive_arrivals(self, index: Size) {
     identical(archive, @archive) and every packet in stored { has_arrived(packet) }
   }
 
-  // Packets count as archived only once they're stored.
+  // Packets count as archived only once they're stored, and then entered in the journal.
+  claim before Archive.record(_, entry) {
+    lists(entry, []) or last Archive.store(_, stored) returned _ and lists(entry, stored)
+  }
+
   claim before Ground.mark_archived(marked) {
-    last Archive.store(_, stored) returned _ and stored == marked
+    marked.is_empty() or last Archive.store(_, stored) returned _ and stored == marked
+  }
+
+  claim before Ground.mark_archived(marked) {
+    last Archive.record(_, entry) returned _ and lists(entry, marked)
   }
 
   var batch = List<Packet>(), damaged = 0, unneeded = 0
@@ -115,13 +172,15 @@ fn Playback.archive_arrivals(self, index: Size) {
     }
   }
 
-  if not batch.is_empty() {
-    @archive.store(batch)
-    Ground.mark_archived(batch)
-  }
+  archived = runs(batch.map(packet => Int(packet.number)))
+  if not batch.is_empty() { @archive.store(batch) }
+  @record(:answered(archived))
+  Ground.mark_archived(batch)
+  @report(index, "archived {runs_text(archived)} ({damaged} damaged, {unneeded} not needed)")
+}
 
-  numbers = runs_text(batch.map(packet => Int(packet.number)))
-  @report(index, "archived {numbers} ({damaged} damaged, {unneeded} not needed)")
+fn Playback.record(self, take event: Event) {
+  @archive.record(Entry { time: MissionClock.now(), event })
 }
 
 fn Playback.report(self, index: Size, event: Str) {

@@ -62,7 +62,13 @@ fn faults(seed: Int, weather: Weather) -> Simulation {
 }
 
 fn fly_and_check(mission: Mission) -> audit.Findings {
-  playback = Playback { mission, archive: Archive.create("out"), speed: none, shows_timeline: true }
+  playback = Playback {
+    mission,
+    archive: Archive.create("out", mission),
+    speed: none,
+    shows_timeline: true,
+  }
+
   with Ground = Records(mission) {
     playback.run()
     findings = check_timeline(mission, timeline())
@@ -135,7 +141,7 @@ test "with time to spare, all that's wanted is retrieved and just its blocks are
 fn completed(mission: Mission, folder: Path) -> List<Bool> {
   playback = Playback {
     mission,
-    archive: Archive.create(folder),
+    archive: Archive.create(folder, mission),
     speed: none,
     shows_timeline: false,
   }
@@ -243,4 +249,22 @@ test "several periods have requests in flight at once, however their tasks are s
     0h45m00s  period 4  archived 30-39 (0 damaged, 0 not needed)
     0h45m00s  period 4  ordered erasure of blocks 0-3
     """
+}
+
+test "the journal has each step, and each erased block once" {
+  mission =
+    mission_with([observation("map", Span(0, 20))], [period(1000, 10, 1), period(1100, 10, 1)])
+  _ = fly_and_check(mission)
+  first = Request { packets: Span(0, 10), period: 0, first_slot: 0, sent: 0, due: 1100 }
+  second = Request { packets: Span(10, 20), period: 1, first_slot: 0, sent: 100, due: 1200 }
+  expect journal.parse(io.read("out/journal")) == [
+    Entry { time: 0, event: :run_began(journal.Terms(mission)) },
+    Entry { time: 0, event: :requested([first]) },
+    Entry { time: 100, event: :requested([second]) },
+    Entry { time: 1100, event: :answered([Span(0, 10)]) },
+    Entry { time: 1100, event: :period_ended([Span(0, 1)]) },
+    Entry { time: 1200, event: :answered([Span(10, 20)]) },
+    Entry { time: 1200, event: :period_ended([Span(1, 2)]) },
+    Entry { time: 1200, event: :run_ended },
+  ]
 }

@@ -139,9 +139,16 @@ fn Span.common_parts(self, sorted: [Span]) -> List<Span> {
 expect within([Span(8, 9), Span(2, 6)], [Span(0, 3), Span(5, 9)])
   == [Span(8, 9), Span(2, 3), Span(5, 6)]
 
-pub fn runs_text(numbers: [Int]) -> Text {
-  if numbers.is_empty() { return "none" }
-  joined(numbers.map(number => Span(number, number + 1))).map(run => run.text()).join(",")
+pub fn runs(numbers: [Int]) -> List<Span> {
+  claim are_apart(result)
+  claim every number: Int { covers(result, number) == numbers.has(number) }
+
+  joined(numbers.map(number => Span(number, number + 1)))
 }
 
-expect runs_text([7, 1, 2, 3]) == "1-3,7"
+pub fn runs_text(spans: [Span]) -> Text {
+  if spans.is_empty() { return "none" }
+  spans.map(span => span.text()).join(",")
+}
+
+expect runs_text(runs([7, 1, 2, 3])) == "1-3,7"
