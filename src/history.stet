@@ -1,0 +1,194 @@
+// What a playback's earlier runs did, as its journal tells it, and which new plans can follow that.
+import ./journal { Entry, Terms }
+import ./ledger { Request }
+import ./mission { Mission, Period, Recorder, Seconds, time_text }
+import ./spans { Span, are_apart, covers, runs_text, within }
+
+pub type History {
+  pub readonly entries: List<Entry>,
+  pub readonly terms: Terms? = none,                // The latest run's.
+  pub readonly requests: List<List<Request>> = [],  // For each period whose requests have left.
+  pub readonly ended_periods: Size = 0,
+  answered: Size = 0,  // How many requests of the first unfinished period were answered.
+}
+
+pub fn History.new(entries: [Entry]) -> History {
+  var past = History { entries }
+  for entry in entries {
+    match entry.event {
+      :run_began(terms) => past.terms = terms
+      :requested(requests) => past.requests.push(requests)
+      :answered(_) => past.answered += 1
+      :period_ended(_) => (past.ended_periods, past.answered) = (past.ended_periods + 1, 0)
+      :run_ended => {}
+    }
+  }
+
+  past
+}
+
+// Returns the time at which the playback stands.
+pub fn History.time(self) -> Seconds { @entries.last()?.time else 0 }
+
+// Returns the period's requests that are still in flight, or none if it has yet to send any.
+pub fn History.awaited(self, index: Size) -> [Request]? {
+  requests = try @requests.get(index)
+  if index < @ended_periods { return requests[..0] }
+  requests[if index == @ended_periods { @answered } else { 0 }..]
+}
+
+pub spec fn was_archived(past: History, packet: Int) -> Bool {
+  any entry in past.entries {
+    entry.event is :answered(archived) and covers(archived, packet)
+  }
+}
+
+pub spec fn was_ordered_erased(past: History, block: Int) -> Bool {
+  any entry in past.entries {
+    entry.event is :period_ended(blocks) and covers(blocks, block)
+  }
+}
+
+// Returns the archived packets, in the order that they were stored.
+pub fn History.archived(self) -> List<Span> {
+  claim every packet: Int { covers(result, packet) == was_archived(self, packet) }
+
+  var archived = List<Span>()
+  for entry in @entries {
+    if entry.event is :answered(packets) { archived.extend(packets) }
+  }
+
+  archived
+}
+
+fn History.ordered_blocks(self) -> List<Span> {
+  claim every block: Int { covers(result, block) == was_ordered_erased(self, block) }
+
+  var ordered = List<Span>()
+  for entry in @entries {
+    if entry.event is :period_ended(blocks) { ordered.extend(blocks) }
+  }
+
+  spans.joined(ordered)
+}
+
+// Returns the packets that aren't archived, in the blocks that were ever ordered erased.
+fn History.given_up(self, recorder: Recorder) -> List<Span> {
+  claim are_apart(result)
+  claim every packet in 0..recorder.packets {
+    covers(result, packet) == is_given_up(self, recorder, packet)
+  }
+
+  archived = spans.joined(@archived())
+  erased = @ordered_blocks().map(blocks => packets_in(blocks, recorder))
+  spans.joined(erased.flat_map(packets => packets.without(archived)))
+}
+
+spec fn is_given_up(past: History, recorder: Recorder, packet: Int) -> Bool {
+  was_ordered_erased(past, packet / recorder.packets_per_block) and not was_archived(past, packet)
+}
+
+fn packets_in(blocks: Span, recorder: Recorder) -> Span {
+  claim every packet in 0..recorder.packets {
+    result.has(packet) == blocks.has(packet / recorder.packets_per_block)
+  }
+
+  size = recorder.packets_per_block
+  Span(blocks.start * size, min(blocks.end * size, recorder.packets))
+}
+
+pub data CannotResume { reason: Text }
+
+pub CannotResume is Shown {
+  fn text(self) -> Text { @reason }
+}
+
+pub const nothing_to_resume = CannotResume { reason: "nothing to resume" }
+
+// Fails unless the playback can carry on with this mission, and pause at `until`.
+pub fn History.check_plan(self, mission: Mission, until: Seconds?) {
+  claim if succeeds {
+    @terms is some(terms)
+      and terms.light_time == mission.light_time
+      and terms.recorder == mission.recorder
+      and terms.simulation == mission.simulation
+      and keeps_begun(terms.periods, mission.periods, @time() + 2 * mission.light_time)
+      and keeps_begun(mission.periods, terms.periods, @time() + 2 * mission.light_time)
+  }
+
+  claim if succeeds and until is some(time) { time >= @time() }
+
+  // Nobody is left waiting for a packet that may have been erased.
+  claim if succeeds {
+    (every observation in mission.observations {
+      is_retrievable(self, mission.recorder, observation.packets)
+    })
+      and every calibration in mission.calibrations {
+        is_retrievable(self, mission.recorder, calibration.packets)
+      }
+  }
+
+  terms = @terms else fail nothing_to_resume
+  var changed = List<Text>()
+  if terms.light_time != mission.light_time { changed.push("light_time") }
+  if terms.recorder != mission.recorder { changed.push("recorder") }
+  if terms.simulation != mission.simulation { changed.push("simulation") }
+  if not changed.is_empty() {
+    fail CannotResume { reason: "{changed.join(" and ")} can't change during a playback" }
+  }
+
+  standing = "{time_text(@time())}, where the playback stands"
+  if first_rewritten(terms.periods, mission, @time()) is some(index) {
+    fail CannotResume {
+      reason: "period {index + 1}: it can't be added, changed or removed, since its requests leave"
+        + " at or before {standing}",
+    }
+  }
+
+  @check_listed(mission)
+  if until is some(time) and time < @time() {
+    fail CannotResume { reason: "--until is before {standing}" }
+  }
+}
+
+// Each of `periods` that starts by `start` is in the same place among `others`.
+spec fn keeps_begun(periods: [Period], others: [Period], start: Int) -> Bool {
+  every index, period in periods {
+    if period.start <= start { others.get(index) == period }
+  }
+}
+
+spec fn is_retrievable(past: History, recorder: Recorder, packets: Span) -> Bool {
+  every packet in 0..recorder.packets {
+    not (packets.start <= packet < packets.end and is_given_up(past, recorder, packet))
+  }
+}
+
+// Finds the first period that differs, of those whose requests leave by `time` in either plan.
+fn first_rewritten(earlier: [Period], mission: Mission, time: Seconds) -> Int? {
+  for index in 0..max(earlier.size, mission.periods.size) {
+    (was, now) = (earlier.get(index), mission.periods.get(index))
+    if was == now { continue }
+    if was is some(period) and mission.uplink_time(period) <= time { return index }
+    if now is some(period) and mission.uplink_time(period) <= time { return index }
+  }
+
+  none
+}
+
+// It names all that has to be trimmed, so that one edit will do.
+fn History.check_listed(self, mission: Mission) {
+  given_up = @given_up(mission.recorder)
+  listed = mission.observations.map(one => (one.name, one.packets))
+    + mission.calibrations.map(one => (one.name, one.packets))
+
+  var reasons = List<Text>()
+  for (name, packets) in listed {
+    lost = within([packets], given_up)
+    if not lost.is_empty() {
+      reasons.push("{name}: packets {runs_text(lost)} aren't archived, and were ordered erased")
+    }
+  }
+
+  if not reasons.is_empty() { fail CannotResume { reason: reasons.join("; ") } }
+}
