@@ -3,9 +3,11 @@
 import io
 import json
 import ./catalog { Catalog }
+import ./history { CannotResume, History, nothing_to_resume }
 import ./journal { Entry, Terms }
-import ./mission { Mission }
-import ./packets { Packet }
+import ./mission { Mission, Recorder, Seconds }
+import ./packets { Packet, frame_overhead, intact_packet }
+import ./spans { total_size }
 
 pub type Archive { folder: Path, frames: io.File, journal: io.File, lock: io.Lock }
 
@@ -33,9 +35,62 @@ pub fn Archive.create(folder: Path, mission: Mission) -> Archive {
     if io.exists(path) { fail io.error(path, :exists) }
   }
 
-  // The journal comes first, or a crash could leave a used folder with nothing to resume.
-  io.save(journal_path(folder), Entry { time: 0, event: :run_began(Terms(mission)) }.line())
+  begin_run(folder, lock, History([]), mission)
+}
+
+// Opens the folder's playback, to carry on with this mission.
+pub fn Archive.resume(folder: Path, mission: Mission, until: Seconds?) -> (Archive, History) {
+  // Nothing is written unless the plan and the archived packets have passed their checks.
+  claim never uses files except [files.read, io.lock, begin_run]
+  claim before begin_run(_, _, past, plan) {
+    identical(plan, mission)
+      and History.check_plan(past, mission, until) returned _
+      and check_frames(_, past, mission.recorder) returned _
+  }
+
+  if not io.exists(journal_path(folder)) { fail nothing_to_resume }
+  lock = lock_folder(folder)
+  past = History(journal.parse(io.read(journal_path(folder))))
+  past.check_plan(mission, until)
+  check_frames(frames_path(folder), past, mission.recorder)
+  (begin_run(folder, lock, past, mission), past)
+}
+
+fn frame_size(recorder: Recorder) -> Int { recorder.packet_bytes + frame_overhead }
+
+// Fails unless the file starts with an intact frame for each packet that was counted as archived.
+fn check_frames(path: Path, past: History, recorder: Recorder) {
+  archived = past.archived()
+  if archived.is_empty() { return }  // A crash may have come before the file was made.
+  if not io.exists(path) { fail CannotResume { reason: "packets.bin is missing" } }
+
+  size = frame_size(recorder)
+  var frames = io.reader(path)
+  for span in archived {
+    for number in span.start..span.end {
+      if frames.fill(size) < size
+          or intact_packet(frames.buffered()[..size])?.number != u32(number) {
+        fail CannotResume {
+          reason: "packet {number} was archived, but is missing from packets.bin, or damaged",
+        }
+      }
+
+      frames.skip(size)
+    }
+  }
+}
+
+fn begin_run(folder: Path, take lock: io.Lock, past: History, mission: Mission) -> Archive {
+  // The journal is written afresh, since its last line may be torn or not yet on the disk. It comes
+  // before packets.bin, or a crash could leave a used folder with nothing to resume.
+  began = Entry { time: past.time(), event: :run_began(Terms(mission)) }
+  io.save(journal_path(folder), past.entries.map(entry => entry.line()).join("") + began.line())
+
+  // Any further frames were never counted. Their answer is still awaited, and brings them again.
   frames = io.open_to_write(frames_path(folder))
+  frames.resize(total_size(past.archived()) * frame_size(mission.recorder))
+  frames.sync()
+
   Archive { folder, frames, journal: io.open_to_write(journal_path(folder), create: false), lock }
 }
 

@@ -1,12 +1,16 @@
 import system { FakeDisk }
 import ./samples { mission_with }
+import ./spans { Span }
 
 with Fs, Disk, FileInfo, FileControl = FakeDisk.new()
 
 const first = Packet { number: 7, payload: [1, 2] }
 const second = Packet { number: 3, payload: [3, 4] }
 
-const sample = mission_with([])
+const sample = Mission {
+  ..mission_with([]),
+  recorder: Recorder { packets: 95, packets_per_block: 10, packet_bytes: 2 },
+}
 
 test "stored packets and entries survive a power cut, and a second playback" {
   archive = Archive.create("out/pluto", sample)
@@ -32,4 +36,49 @@ test "a file that has one of the archive's names isn't overwritten" {
 test "a folder is locked while its archive is open" {
   _archive = Archive.create("out", sample)
   expect Archive.create("out", sample) fails InUse {}
+}
+
+// Leaves a playback that has counted `first` as archived, with these bytes in packets.bin.
+fn stop_with(frames: [u8]) {
+  archive = Archive.create("out", sample)
+  archive.record(Entry { time: 9, event: :answered([Span(7, 8)]) })
+  archive.frames.add(frames)
+}
+
+test "a resume cuts off what was never counted, and adds to the rest" {
+  tail: List<u8> = each([], [0, 0, 0], List.filled(25, u8(0)), first.frame(), second.frame())
+  stop_with(first.frame() + tail)
+  io.save("out/journal", io.read("out/journal") + "12ab".bytes)
+
+  (archive, past) = Archive.resume("out", sample, none)
+  expect past.time() == 9 and past.archived() == [Span(7, 8)]
+  expect Archive.resume("out", sample, none) fails InUse {}
+
+  archive.store([second])
+  archive.record(Entry { time: 10, event: :run_ended })
+  expect io.read("out/packets.bin") == first.frame() + second.frame()
+  expect journal.parse(io.read("out/journal")).map(entry => entry.time) == [0, 9, 9, 10]
+}
+
+test "a resume is refused if an archived packet is missing or damaged" {
+  frames: List<u8> = each([], copy first.frame()[..9], first.frame()[..9] + [0], second.frame())
+  stop_with(frames)
+  before = copy Fs.files
+  expect Archive.resume("out", sample, none) fails CannotResume {
+    reason: "packet 7 was archived, but is missing from packets.bin, or damaged",
+  }
+
+  expect Fs.files == before
+}
+
+test "packets.bin may be missing only if nothing was archived" {
+  stop_with([])
+  io.remove("out/packets.bin")
+  expect Archive.resume("out", sample, none) fails CannotResume { reason: "packets.bin is missing" }
+  expect not io.exists("out/packets.bin")
+
+  _ = Archive.create("new", sample)
+  io.remove("new/packets.bin")
+  _ = Archive.resume("new", sample, none)
+  expect io.read("new/packets.bin") == []
 }

@@ -45,6 +45,10 @@ fn checksum(text: [u8]) -> Text { crc.crc32(0, text).hex(8) }
 
 pub data Damaged {}
 
+pub Damaged is Shown {
+  fn text(self) -> LogLine { "the folder's journal is damaged" }
+}
+
 // Each line is synced before the next is written, so a crash can only tear the last. That one is
 // left out, since nothing was done on the strength of it.
 pub fn parse(source: [u8]) -> List<Entry> {
