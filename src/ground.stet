@@ -1,5 +1,6 @@
 // What the ground knows, which the periods' tasks share.
 import ./catalog { Catalog }
+import ./history { History, was_archived }
 import ./inventory { Inventory, flags_wanted_blocks, is_wanted, needs }
 import ./ledger { Ledger, Request, is_in_time }
 import ./mission { Mission, Seconds }
@@ -12,7 +13,8 @@ pub type Records {
   inventory: Inventory,
   ledger: Ledger,
   last_order: List<Span> = [],  // The blocks of this run's latest erase order.
-  archived: ProofOnly<List<Packet>> = proof_only([]),  // Every batch that's been stored.
+  earlier: ProofOnly<List<Span>>,  // What the earlier runs archived.
+  archived: ProofOnly<List<Packet>> = proof_only([]),  // Every batch that this run has stored.
 }
   claim @ledger.light_time == @mission.light_time and @ledger.periods == @mission.periods
   claim flags_wanted_blocks(@inventory.holds_wanted, @mission)
@@ -22,11 +24,11 @@ pub type Records {
   claim @inventory.is_missing.size == @mission.recorder.packets
     and @inventory.block_size == @mission.recorder.packets_per_block
     and every number, is_missing in @inventory.is_missing {
-      is_missing == (is_wanted(@mission, number) and not is_among(number, @archived))
+      is_missing == (is_wanted(@mission, number) and not is_stored(number, @earlier, @archived))
     }
 
-spec fn is_among(number: Int, batch: [Packet]) -> Bool {
-  any packet in batch { packet.number == number }
+spec fn is_stored(number: Int, earlier: [Span], archived: [Packet]) -> Bool {
+  covers(earlier, number) or any packet in archived { packet.number == number }
 }
 
 pub shared port Ground = Records {
@@ -38,14 +40,28 @@ pub shared port Ground = Records {
   catalog,
 }
 
-pub fn Records.new(mission: Mission) -> Records {
+pub fn Records.new(mission: Mission, past: History) -> Records {
   claim identical(result.mission, mission) and result.archived.is_empty()
+  claim every number: Int { covers(result.earlier, number) == was_archived(past, number) }
 
-  Records {
-    mission,
-    inventory: Inventory(mission),
-    ledger: Ledger(mission.light_time, mission.periods),
+  earlier = past.archived()
+  var inventory = Inventory(mission)
+  inventory.mark_all_archived(earlier)
+  Records { mission, inventory, ledger: rebooked(mission, past), earlier: proof_only(earlier) }
+}
+
+// Periods that have ended are left out, since all their answers were due by the standing time.
+fn rebooked(mission: Mission, past: History) -> Ledger {
+  claim result.light_time == mission.light_time and result.periods == mission.periods
+
+  var booked = Ledger(mission.light_time, mission.periods)
+  for request in past.requests[past.ended_periods..].flat_map(requests => requests) {
+    _ = booked.book_all(request.period, [request.packets], request.sent) catch refusal {
+      panic("a request that was booked once can be booked again: {refusal}")
+    }
   }
+
+  booked
 }
 
 // Plans the period with this index, and books its requests.
@@ -68,7 +84,7 @@ fn Records.is_missing(self, number: u32) -> Bool {
   claim result
     == (number < @mission.recorder.packets
       and is_wanted(@mission, number)
-      and not is_among(number, @archived))
+      and not is_stored(number, @earlier, @archived))
 
   @inventory.is_missing.get(number) == true
 }
@@ -90,13 +106,16 @@ fn Records.erasable_blocks(self) -> List<Int> {
   // Erasing these blocks loses nothing that the mission lists.
   claim every number in 0..@mission.recorder.packets {
     if is_wanted(@mission, number) and result.has(number / @mission.recorder.packets_per_block) {
-      is_among(number, @archived)
+      is_stored(number, @earlier, @archived)
     }
   }
 
   // No block is erased unread.
   claim every block in result {
-    any packet in @archived { packet.number / @mission.recorder.packets_per_block == block }
+    any number in 0..@mission.recorder.packets {
+      is_stored(number, @earlier, @archived)
+        and number / @mission.recorder.packets_per_block == block
+    }
   }
 
   // A wanted packet's block is kept only while some wanted packet in it hasn't been stored.
@@ -106,7 +125,7 @@ fn Records.erasable_blocks(self) -> List<Int> {
       any other in 0..@mission.recorder.packets {
         other / @mission.recorder.packets_per_block == block
           and is_wanted(@mission, other)
-          and not is_among(other, @archived)
+          and not is_stored(other, @earlier, @archived)
       }
     }
   }
@@ -134,7 +153,7 @@ fn Records.catalog(self) -> Catalog {
   claim every at, observation in @mission.observations {
     if result.observations[at].status is :complete {
       every number in 0..max_packets {
-        if needs(observation, number) { is_among(number, @archived) }
+        if needs(observation, number) { is_stored(number, @earlier, @archived) }
       }
     }
   }

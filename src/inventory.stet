@@ -82,6 +82,17 @@ pub fn Inventory.mark_archived(edit self, packet: Size) {
   @is_missing[packet] = false
 }
 
+pub fn Inventory.mark_all_archived(edit self, archived: [Span]) {
+  claim @block_size == old @block_size and @is_missing.size == (old @is_missing).size
+  claim every packet, was_missing in old @is_missing {
+    @is_missing[packet] == (was_missing and not covers(archived, packet))
+  }
+
+  for span in archived {
+    for packet in span.start..span.end { @is_missing[packet] = false }
+  }
+}
+
 // Returns the runs of missing packets in `span`, in order.
 pub fn Inventory.gaps(self, span: Span) -> List<Span> {
   claim result.is_empty() == every packet in span.start..span.end { not @is_missing[packet] }

@@ -1,8 +1,10 @@
 // The simulated radio link. It delays everything by the light time, and loses or damages some of
 // it.
 import random
+import ./history { History }
 import ./mission { Mission, Seconds, Simulation }
 import ./mission_clock { Interrupted, MissionClock }
+import ./packets { intact_packet }
 import ./spacecraft { Command, Spacecraft, Transmission }
 
 pub const spacecraft_task = 0
@@ -23,6 +25,44 @@ pub fn Space.new(mission: Mission) -> Space {
   Space { light_time: mission.light_time, faults: mission.simulation, craft: Spacecraft(mission) }
 }
 
+// Returns the link and the spacecraft as the earlier runs left them. Commands that are still on
+// their way are delivered at once, since only their order and their slots decide what's heard, and
+// when.
+pub fn Space.resumed(mission: Mission, past: History, is_missing: fn(u32) -> Bool) -> Space {
+  var space = Space(mission), index = 0, unheard = List<Int>(), last_answer = 0
+  for entry in past.entries {
+    match entry.event {
+      :run_began(_) | :run_ended => unheard.clear()
+      :requested(_) => {
+        for request in past.awaited(index) else panic("this period's requests have left") {
+          play = Command.play(request.packets, mission.periods[index], request.first_slot)
+          _ = space.deliver(play, entry.time)
+        }
+
+        index += 1
+      }
+      :answered(_) => last_answer = entry.time
+      // An order also names the blocks of its run's earlier ones, which matters if those were lost.
+      :period_ended(new_blocks) => {
+        for span in new_blocks {
+          for block in span.start..span.end { unheard.push(block) }
+        }
+
+        if space.deliver(:erase(copy unheard), entry.time) { unheard.clear() }
+      }
+    }
+  }
+
+  // Times are rounded to seconds, so an answer's first frames may have come in with the one before.
+  // Those aren't heard twice, unless the plan has come to want them before their own answer is due.
+  space.downlink.retain(transmission => {
+    transmission.sent + mission.light_time > last_answer
+      or intact_packet(transmission.frame) is some(packet) and is_missing(packet.number)
+  })
+
+  space
+}
+
 // Returns when the command will arrive, unless it's lost.
 fn Space.send_up(edit self, take command: Command, now: Seconds) -> Seconds {
   @uplink.push_back(Uplink { command, sent: now })
@@ -31,14 +71,16 @@ fn Space.send_up(edit self, take command: Command, now: Seconds) -> Seconds {
 
 fn Space.deliver_next(edit self) {
   next = @uplink.pop_front() else panic("each of the spacecraft's alarms is for a command")
-  @deliver(next.command, next.sent)
+  _ = @deliver(next.command, next.sent)
 }
 
-fn Space.deliver(edit self, command: Command, sent: Seconds) {
+// Returns false if the command is lost.
+fn Space.deliver(edit self, command: Command, sent: Seconds) -> Bool {
   var luck = luck_of(command, sent, @faults.seed)
-  if luck.chance(@faults.command_loss) { return }
+  if luck.chance(@faults.command_loss) { return false }
   transmissions = @craft.obey(command)
   for transmission in take transmissions { @send_down(transmission, edit luck) }
+  true
 }
 
 // Each command has luck of its own, so its fate and its answer's can be worked out again without

@@ -8,7 +8,7 @@ import ./spans { Span }
 fn heard_by(time: Seconds, simulation: Simulation = Simulation {}) -> List<Bool> {
   mission = Mission { ..mission_with([]), simulation }
   var heard = List<Bool>()
-  with MissionClock = Alarms(2), Link = Space(mission) {
+  with MissionClock = Alarms(2, 0), Link = Space(mission) {
     tasks.cancel_when(
       () => {
         _ = tasks.all(
@@ -47,20 +47,20 @@ fn stormy_space(seed: Int) -> Space {
 
 test "an answer's losses don't depend on the commands before it" (seed: Int) {
   var alone = stormy_space(seed), second = stormy_space(seed)
-  second.deliver(:play(Span(0, 20), period(1000, 40, 2), 0), 0)
+  _ = second.deliver(:play(Span(0, 20), period(1000, 40, 2), 0), 0)
   second.downlink.clear()
 
   play = Command.play(Span(30, 50), period(1000, 40, 2), 20)
-  alone.deliver(play, 0)
-  second.deliver(play, 0)
+  _ = alone.deliver(play, 0)
+  _ = second.deliver(play, 0)
   expect alone.downlink == second.downlink
 }
 
 test "commands that share a time, or a slot, don't share their luck" {
   var together = stormy_space(1), apart = stormy_space(1)
   for n in 0..1000 {
-    together.deliver(:play(Span(0, 1), period(2000, 1000, 1000), n), 0)
-    apart.deliver(:play(Span(0, 1), period(2000, 1000, 1000), 0), n)
+    _ = together.deliver(:play(Span(0, 1), period(2000, 1000, 1000), n), 0)
+    _ = apart.deliver(:play(Span(0, 1), period(2000, 1000, 1000), 0), n)
   }
 
   expect 300 < together.downlink.size < 400 and 300 < apart.downlink.size < 400

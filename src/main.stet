@@ -1,4 +1,4 @@
-// flyby MISSION ARCHIVE [--speed N] [--timeline] [--until TIME]
+// flyby MISSION ARCHIVE [--speed N] [--timeline] [--until TIME] [--resume]
 //
 // Plays back a simulated spacecraft's recorder into the folder ARCHIVE, and prints a catalog.
 import cli
@@ -15,6 +15,7 @@ import ./mission { time_text }
 import ./mission_clock { Speed }
 import ./mission_file { Time }
 import ./playback { Playback }
+import ./history { History }
 
 // Nothing gets around the claims on these functions.
 claim never uses link.send except [Playback.send_requests, Playback.end_period]
@@ -29,6 +30,7 @@ claim never uses Archive.save_catalog except [play_and_catalog]
 claim never uses files except [
   files.read,
   Archive.create,
+  Archive.resume,
   Archive.record,
   Archive.store,
   Archive.save_catalog,
@@ -41,6 +43,7 @@ data Options {
   speed: Speed?,      // run N times faster than life, and not as fast as possible
   timeline: Bool,     // print each request, answer and erase order as it happens
   until: Time?,       // pause after all that happens by this mission time, such as 4h30m
+  resume: Bool,       // carry on the folder's playback from where it stands
 }
 
 Options is cli.Cli {
@@ -75,7 +78,10 @@ fn play_until_signal(playback: Playback) -> u8 {
 // A playback that stops early still gets a catalog, and one that can't be saved is still printed.
 fn play_and_catalog(playback: Playback) -> u8 {
   // What's saved and printed is the ground's catalog, as it stands once the playback is over.
-  claim before Records.new(mission) { identical(mission, playback.mission) }
+  claim before Records.new(mission, past) {
+    identical(mission, playback.mission) and identical(past, playback.past)
+  }
+
   claim before Records.catalog(_) { play_until_signal returned _ }
   claim before Archive.save_catalog(_, saved) {
     last Records.catalog returned made and made == saved
@@ -85,7 +91,7 @@ fn play_and_catalog(playback: Playback) -> u8 {
   claim any Catalog.summary(_) returned text { io.write_stdout(text) called }
   claim Archive.save_catalog called
 
-  with Ground = Records(playback.mission) {
+  with Ground = Records(playback.mission, playback.past) {
     var exit_code = play_until_signal(playback)
     is_paused = exit_code == 0 and playback.stop_time() < playback.mission.end()
     catalog = Ground.catalog()
@@ -107,14 +113,22 @@ fn main() -> u8 {
   options = cli.read<Options>("flyby") catch e { return cli.report(e) }
   source = io.read(options.mission.path()) catch e { return report_error(2, "{e}") }
   mission = mission_file.parse(source) catch e { return report_error(2, e.reason) }
-  archive = Archive.create(options.archive.path(), mission) catch e {
+  (folder, until) = (options.archive.path(), options.until?.seconds)
+  (archive, past) = {
+    if options.resume {
+      Archive.resume(folder, mission, until)
+    } else {
+      (Archive.create(folder, mission), History([]))
+    }
+  } catch e {
     return report_error(2, "{e}")
   }
 
   playback = Playback {
     mission,
     archive,
-    until: options.until?.seconds,
+    past,
+    until,
     speed: options.speed,
     shows_timeline: options.timeline,
   }

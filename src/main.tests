@@ -2,8 +2,8 @@
 import json
 import tasks
 import server/scenarios {
-  CommandResult, power_loss, read_file, read_file_bytes, run_command, set_disk_fault, start_command,
-  wait,
+  CommandResult, power_loss, read_file, read_file_bytes, remove_file, run_command, set_disk_fault,
+  start_command, wait, write_file,
 }
 import ./audit
 import ./catalog { Catalog, Gap }
@@ -357,4 +357,178 @@ test "an observation that can be finished isn't passed over for a less important
     2 complete, 0 partial, 2 unretrieved
 
     """)
+}
+
+const first_plan = `
+  {
+    "light_time": "1h",
+    "recorder": {"packets": 50, "packets_per_block": 10},
+    "observations": [
+      {"name": "a", "first": 0, "last": 14, "priority": 3},
+      {"name": "b", "first": 20, "last": 29, "priority": 2},
+      {"name": "c", "first": 30, "last": 39, "priority": 1}
+    ],
+    "periods": [
+      {"start": "2h", "end": "3h", "capacity": 15, "commands": 1},
+      {"start": "6h", "end": "7h", "capacity": 10, "commands": 1}
+    ]
+  }
+  `
+
+const new_plan = `
+  {
+    "light_time": "1h",
+    "recorder": {"packets": 50, "packets_per_block": 10},
+    "observations": [
+      {"name": "a", "first": 0, "last": 14, "priority": 3},
+      {"name": "b", "first": 20, "last": 29, "priority": 2},
+      {"name": "c", "first": 30, "last": 39, "priority": 9},
+      {"name": "d", "first": 40, "last": 49, "priority": 5}
+    ],
+    "periods": [
+      {"start": "2h", "end": "3h", "capacity": 15, "commands": 1},
+      {"start": "6h", "end": "7h", "capacity": 10, "commands": 1},
+      {"start": "10h", "end": "11h", "capacity": 10, "commands": 1}
+    ]
+  }
+  `
+
+fn with_mission(source: Str, scene: fn()) {
+  scenarios.run(main, autostart: false, files: [("mission.json", source)], scene)
+}
+
+fn expect_output(arguments: Str, stdout: Str) {
+  expect run_command(arguments) == CommandResult { stdout }
+}
+
+fn results_in(folder: Str) -> List<List<u8>?> {
+  ["packets.bin", "catalog.json"].map(name => read_file_bytes("{folder}/{name}"))
+}
+
+fn expect_refusal(arguments: Str, reason: Str) {
+  before = (results_in("out"), read_file("out/journal"))
+  refusal = run_command(arguments)
+  expect refusal.exit_code == 2 and refusal.stdout == "" and refusal.stderr.contains(reason)
+  expect (results_in("out"), read_file("out/journal")) == before
+}
+
+test "a playback is paused twice, and resumed with a new plan" with scenarios {
+  with_mission(first_plan, () => {
+    expect_output(
+      "mission.json out --timeline --until 1h",
+      """
+          0h00m00s  period 1  requested 0-14, due 3h00m00s
+        OBSERVATION  STATUS       PACKETS  LACKS CALIBRATION
+        a            unretrieved     0/15
+        b            unretrieved     0/10
+        c            unretrieved     0/10
+
+        0 complete, 0 partial, 3 unretrieved
+        paused at 1h00m00s
+
+        """,
+    )
+
+    expect_output(
+      "mission.json out --timeline --resume --until 3h",
+      """
+          3h00m00s  period 1  archived 0-14 (0 damaged, 0 not needed)
+          3h00m00s  period 1  ordered erasure of blocks 0-1
+        OBSERVATION  STATUS       PACKETS  LACKS CALIBRATION
+        a            complete       15/15
+        b            unretrieved     0/10
+        c            unretrieved     0/10
+
+        1 complete, 0 partial, 2 unretrieved
+        paused at 3h00m00s
+
+        """,
+    )
+
+    write_file("past.json", first_plan.replace(`"capacity": 15`, `"capacity": 20`))
+    expect_refusal("past.json out --resume", "period 1")
+
+    forgotten = `"priority": 1}, {"name": "forgotten", "first": 15, "last": 19, "priority": 1}`
+    write_file("erased.json", first_plan.replace(`"priority": 1}`, forgotten))
+    expect_refusal("erased.json out --resume", "flyby: forgotten: packets 15-19 ")
+
+    expect_refusal("mission.json out --resume --until 2h", "before 3h00m00s")
+    expect_refusal("mission.json out", "already exists")
+
+    write_file("new.json", new_plan)
+    expect_output(
+      "new.json out --timeline --resume",
+      """
+          4h00m00s  period 2  requested 30-39, due 7h00m00s
+          7h00m00s  period 2  archived 30-39 (0 damaged, 0 not needed)
+          7h00m00s  period 2  ordered erasure of blocks 0-1,3
+          8h00m00s  period 3  requested 40-49, due 11h00m00s
+         11h00m00s  period 3  archived 40-49 (0 damaged, 0 not needed)
+         11h00m00s  period 3  ordered erasure of blocks 0-1,3-4
+        OBSERVATION  STATUS       PACKETS  LACKS CALIBRATION
+        a            complete       15/15
+        c            complete       10/10
+        d            complete       10/10
+        b            unretrieved     0/10
+
+        3 complete, 0 partial, 1 unretrieved
+
+        """,
+    )
+  })
+}
+
+test "a packet that's in flight at a pause isn't asked for again too soon" with scenarios {
+  mission = `
+    {
+      "light_time": "1h",
+      "recorder": {"packets": 10, "packets_per_block": 10},
+      "observations": [{"name": "a", "first": 0, "last": 9, "priority": 0}],
+      "periods": [
+        {"start": "2h", "end": "3h", "capacity": 10, "commands": 1},
+        {"start": "3h", "end": "4h", "capacity": 10, "commands": 1},
+        {"start": "5h", "end": "6h", "capacity": 10, "commands": 1}
+      ],
+      "simulation": {"seed": 1, "packet_loss": 1}
+    }
+    `
+
+  with_mission(mission, () => {
+    expect_output(
+      "mission.json out --timeline --until 30m",
+      """
+          0h00m00s  period 1  requested 0-9, due 3h00m00s
+        OBSERVATION  STATUS       PACKETS  LACKS CALIBRATION
+        a            unretrieved     0/10
+
+        0 complete, 0 partial, 1 unretrieved
+        paused at 0h30m00s
+
+        """,
+    )
+
+    expect_output(
+      "mission.json out --timeline --resume",
+      """
+          3h00m00s  period 1  archived none (0 damaged, 0 not needed)
+          3h00m00s  period 3  requested 0-9, due 6h00m00s
+          6h00m00s  period 3  archived none (0 damaged, 0 not needed)
+        OBSERVATION  STATUS       PACKETS  LACKS CALIBRATION
+        a            unretrieved     0/10
+
+        0 complete, 0 partial, 1 unretrieved
+
+        """,
+    )
+  })
+}
+
+test "a folder with no playback, or one with no journal, has nothing to resume" with scenarios {
+  with_mission(first_plan, () => {
+    expect_refusal("mission.json out --resume", "flyby: nothing to resume\n")
+
+    _ = run_command("mission.json out")
+    remove_file("out/journal")
+    expect_refusal("mission.json out --resume", "flyby: nothing to resume\n")
+  })
 }

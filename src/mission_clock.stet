@@ -11,7 +11,7 @@ type Alarm { time: Seconds, task: Size }
 
 Alarm is Ordered
 
-pub type Alarms { time: Seconds = 0, pending: Heap<Alarm> = Heap(), awake: Set<Int> }
+pub type Alarms { time: Seconds, pending: Heap<Alarm> = Heap(), awake: Set<Int> }
 
 pub shared port MissionClock = Alarms {
   now,
@@ -26,8 +26,8 @@ pub shared port MissionClock = Alarms {
 const all_asleep = tasks.Notify.new()
 const rung = tasks.Notify.new()
 
-pub fn Alarms.new(task_count: Size) -> Alarms {
-  Alarms { awake: Set.of(List.filled_by(task_count, task => Int(task))) }
+pub fn Alarms.new(task_count: Size, time: Seconds) -> Alarms {
+  Alarms { time, awake: Set.of(List.filled_by(task_count, task => Int(task))) }
 }
 
 fn Alarms.now(self) -> Seconds { @time }
@@ -73,11 +73,12 @@ pub type Speed = Int where it >= 1
 // Rings the alarms in order, up to and including those at `end`. With no speed, it doesn't pause
 // between them.
 pub fn keep_time(speed: Speed?, end: Seconds) {
-  started = Clock.monotonic()
+  (started, start_time) = (Clock.monotonic(), MissionClock.now())
   while all_asleep.wait_until(() => MissionClock.is_idle()) {
     alarm_time = MissionClock.next_time()
     next = min(alarm_time else end, end)
-    pause = speed.map(factor => started + Duration.from_seconds(next) / factor - Clock.monotonic())
+    elapsed = Duration.from_seconds(next - start_time)
+    pause = speed.map(factor => started + elapsed / factor - Clock.monotonic())
     if tasks.sleep(pause else 0s) is not :woke { break }
     if alarm_time != next { return }
     MissionClock.ring()

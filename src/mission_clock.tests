@@ -10,7 +10,7 @@ shared port Diary = Entries { note, text }
 
 // Runs a task for each list of times, and returns who woke when.
 fn wakings(times: [List<Seconds>], speed: Speed? = none, end: Seconds = 7200) -> Text {
-  with MissionClock = Alarms(times.size), Diary = Entries {} {
+  with MissionClock = Alarms(times.size, 0), Diary = Entries {} {
     _ = tasks.all(
       () => keep_time(speed, end),
       () => tasks.each_index(times.size, task => {
@@ -40,7 +40,7 @@ test "a speed ties mission time to real time" {
 }
 
 test "the alarms at the end ring, and later ones don't" {
-  with MissionClock = Alarms(1) {
+  with MissionClock = Alarms(1, 0) {
     tasks.cancel_when(
       () => keep_time(none, 5),
       () => for time in [4, 5, 5, 6] {

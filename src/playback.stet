@@ -4,6 +4,7 @@ import io
 import tasks
 import ./archive { Archive }
 import ./ground { Ground }
+import ./history { History }
 import ./journal { Entry, Event }
 import ./ledger { Request }
 import ./link { Link, Space }
@@ -15,19 +16,24 @@ import ./spans { covers, runs, runs_text }
 pub data Playback {
   mission: Mission,
   archive: Archive,
+  past: History,
   until: Seconds? = none,
   speed: Speed?,
   shows_timeline: Bool,
 }
 
 // Returns where the playback will stand, if nothing cuts this run short.
-pub fn Playback.stop_time(self) -> Seconds { min(@until else @mission.end(), @mission.end()) }
+pub fn Playback.stop_time(self) -> Seconds {
+  end = max(@mission.end(), @past.time())  // The periods after a pause may have been removed.
+  min(@until else end, end)
+}
 
 data TimeIsUp {}
 
 pub fn Playback.run(self) {
   period_count = @mission.periods.size
-  with MissionClock = Alarms(period_count + 1), Link = Space(@mission) {
+  space = Space.resumed(@mission, @past, number => Ground.is_missing(number))
+  with MissionClock = Alarms(period_count + 1, @past.time()), Link = take space {
     _ = tasks.all(
       () => {
         keep_time(@speed, @stop_time())
@@ -43,23 +49,33 @@ pub fn Playback.run(self) {
 
 // A signal doesn't interrupt a step, so that what the journal has, the timeline has too.
 fn Playback.run_period(self, index: Size) {
+  // The period's requests leave in just one of the playback's runs.
+  spec was_sent = index < @past.requests.size
   claim Playback.send_requests.calls.size <= 1 and Playback.end_period.calls.size <= 1
-  claim before Playback.send_requests(_, sent_index) { sent_index == index }
-  claim before Playback.end_period(_, _) { Playback.send_requests returned _ }
-  claim if succeeds { Playback.send_requests returned _ }
+  claim before Playback.send_requests(_, sent_index) { sent_index == index and not was_sent }
+  claim before Playback.end_period(_, _) { was_sent or Playback.send_requests returned _ }
+  claim if succeeds { was_sent or Playback.send_requests returned _ }
 
   period = @mission.periods[index]
   task = link.spacecraft_task + 1 + index
 
-  sleep_until(task, @mission.uplink_time(period))
-  awaited = as_cleanup(() => @send_requests(index))
+  awaited = if @past.awaited(index) is some(in_flight) {
+    copy in_flight
+  } else {
+    sleep_until(task, @mission.uplink_time(period))
+    as_cleanup(() => @send_requests(index))
+  }
+
   for request in awaited {
     sleep_until(task, request.due)
     as_cleanup(() => @archive_arrivals(index))
   }
 
-  sleep_until(task, period.end)
-  as_cleanup(() => @end_period(index))
+  if index >= @past.ended_periods {
+    sleep_until(task, period.end)
+    as_cleanup(() => @end_period(index))
+  }
+
   MissionClock.fall_asleep(task)
 }
 

@@ -65,11 +65,12 @@ fn fly_and_check(mission: Mission) -> audit.Findings {
   playback = Playback {
     mission,
     archive: Archive.create("out", mission),
+    past: History([]),
     speed: none,
     shows_timeline: true,
   }
 
-  with Ground = Records(mission) {
+  with Ground = Records(mission, playback.past) {
     playback.run()
     findings = check_timeline(mission, timeline())
     check_order_times(mission, findings)
@@ -142,11 +143,12 @@ fn completed(mission: Mission, folder: Path) -> List<Bool> {
   playback = Playback {
     mission,
     archive: Archive.create(folder, mission),
+    past: History([]),
     speed: none,
     shows_timeline: false,
   }
 
-  with Ground = Records(mission) {
+  with Ground = Records(mission, playback.past) {
     playback.run()
     Ground.catalog().observations.map(entry => entry.status is :complete)
   }
