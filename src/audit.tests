@@ -34,23 +34,29 @@ pub fn blocks_of(mission: Mission, packets: [Int]) -> Set<Int> {
   Set.of(packets.map(packet => packet / mission.recorder.packets_per_block))
 }
 
-// Returns the blocks that have something archived, and no wanted packet that isn't.
+// Returns the blocks that have a wanted packet that's archived, and none that isn't.
 fn safe_blocks(mission: Mission, archived: [Int]) -> List<Int> {
+  kept = wanted_packets(mission).filter(packet => archived.has(packet))
   awaited = wanted_packets(mission).filter(packet => not archived.has(packet))
-  blocks_of(mission, archived).difference(blocks_of(mission, awaited)).keys().sorted()
+  blocks_of(mission, kept).difference(blocks_of(mission, awaited)).keys().sorted()
 }
 
 pub data Findings {
-  asked: List<Asked>,
-  archived: List<Int>,
-  archived_at: Map<Int, Int>,
-  erased_blocks: Set<Int>,
-  order_times: List<Int>,
+  asked: List<Asked> = [],
+  archived: List<Int> = [],
+  archived_at: Map<Int, Int> = Map(),
+  erased_blocks: Set<Int> = Set(),
+  order_times: List<Int> = [],
 }
 
-pub fn check_timeline(mission: Mission, timeline: Str) -> Findings {
-  var asked = List<Asked>(), archived = List<Int>(), erased_blocks = Set<Int>(), now = 0
-  var archived_at = Map<Int, Int>(), order_times = List<Int>()
+// Adds this run's findings to those of the playback's earlier runs.
+pub fn check_timeline(
+  mission: Mission,
+  timeline: Str,
+  take earlier: Findings = Findings {},
+) -> Findings {
+  var asked = earlier.asked, archived = earlier.archived, erased_blocks = earlier.erased_blocks
+  var archived_at = earlier.archived_at, order_times = earlier.order_times, now = 0
   for line in timeline.lines() {
     words = line.words().list()
     if words[0] == "OBSERVATION" { break }  // The catalog follows the timeline.
@@ -100,22 +106,27 @@ fn check_request(mission: Mission, earlier: [Asked], request: Asked, now: Int) {
   expect same_period.sum(other => other.packets.size) <= period.capacity
 }
 
-// In a playback that ran to its end, a period ends with an order just if some block is safe by
-// then.
-pub fn check_order_times(mission: Mission, findings: Findings) {
-  expect findings.order_times == mission.periods.map(period => Int(period.end)).filter(end => {
+// The times whose events a run was to carry out, from `first` to `last`.
+pub data Run { first: Int = 0, last: Int = Int.max_value() }
+
+pub fn Run.has(self, time: Int) -> Bool { @first <= time <= @last }
+
+// In a run that wasn't cut short, a period ends with an order just if some block is safe by then.
+pub fn check_order_times(mission: Mission, findings: Findings, run: Run = Run {}) {
+  ends = mission.periods.map(period => Int(period.end)).filter(end => run.has(end))
+  expect findings.order_times.filter(time => time >= run.first) == ends.filter(end => {
     archived = findings.archived_at.filter((_, time) => time <= end).keys()
     not safe_blocks(mission, archived).is_empty()
   })
 }
 
-// Rule 4, for a playback that ran to its end. Each period has to serve the observations in turn.
-pub fn check_choices(mission: Mission, findings: Findings) {
+// Rule 4, for a run that wasn't cut short. Each period has to serve the observations in turn.
+pub fn check_choices(mission: Mission, findings: Findings, run: Run = Run {}) {
   for index, period in mission.periods {
     remaining = mission.periods[index..].filter(one => one.commands > 0)
-    if period.commands == 0 { continue }
-
     now = period.start - 2 * mission.light_time
+    if period.commands == 0 or not run.has(now) { continue }
+
     last_uplink = remaining[remaining.size - 1].start - 2 * mission.light_time
     earlier = findings.asked.filter(request => request.period < index)
     room = Room {

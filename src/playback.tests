@@ -75,12 +75,14 @@ fn fly_and_check(mission: Mission) -> audit.Findings {
     findings = check_timeline(mission, timeline())
     check_order_times(mission, findings)
     check_choices(mission, findings)
-    expect io.read("out/packets.bin") == findings.archived.flat_map(
-      number => spacecraft.recorded_packet(mission.recorder, u32(number)).frame()
-    )
+    expect io.read("out/packets.bin") == frames_of(mission, findings.archived)
     check_catalog(mission, Ground.catalog(), findings.archived)
     findings
   }
+}
+
+fn frames_of(mission: Mission, numbers: [Int]) -> List<u8> {
+  numbers.flat_map(number => spacecraft.recorded_packet(mission.recorder, u32(number)).frame())
 }
 
 fn timeline() -> Text { Stdout.out.utf8_lossy() }
@@ -110,7 +112,7 @@ test "every mission keeps the rules" (
 }
 
 // Generated lists are mostly short, and generated periods roomy, which leaves little to choose.
-test "a crowded mission keeps the rules" (seed: Int, weather: Weather) {
+fn crowded_mission(seed: Int, weather: Weather) -> Mission {
   var luck = random.new(seed)
   drawn = List.filled_by(6, _ => {
     a = luck.below(70)
@@ -124,7 +126,11 @@ test "a crowded mission keeps the rules" (seed: Int, weather: Weather) {
   })
 
   mission = mission_with(observations_of(drawn), periods_of(passes))
-  _ = fly_and_check(Mission { ..mission, simulation: faults(seed, weather) })
+  Mission { ..mission, simulation: faults(seed, weather) }
+}
+
+test "a crowded mission keeps the rules" (seed: Int, weather: Weather) {
+  _ = fly_and_check(crowded_mission(seed, weather))
 }
 
 test "with time to spare, all that's wanted is retrieved and just its blocks are freed" (
@@ -269,4 +275,132 @@ test "the journal has each step, and each erased block once" {
     Entry { time: 1200, event: :period_ended([Span(1, 2)]) },
     Entry { time: 1200, event: :run_ended },
   ]
+}
+
+data Outcome { timeline: Text, catalog: Catalog }
+
+// Runs the folder's playback, and starts one if there's none.
+fn fly_until(mission: Mission, folder: Path, until: Seconds?) -> Outcome {
+  (archive, past) = if io.exists(folder) {
+    Archive.resume(folder, mission, until)
+  } else {
+    (Archive.create(folder, mission), History([]))
+  }
+
+  printed = timeline().size
+  playback = Playback { mission, archive, past, until, speed: none, shows_timeline: true }
+  with Ground = Records(mission, playback.past) {
+    playback.run()
+    Outcome { timeline: timeline()[printed..], catalog: Ground.catalog() }
+  }
+}
+
+// Several packets share each second, so one answer's first frames come in with the one before.
+fn with_brief_periods(mission: Mission) -> Mission {
+  Mission { ..mission, periods: mission.periods.map(one => Period { ..one, end: one.start + 4 }) }
+}
+
+test "a playback that's paused at every event, or between them, is the same as an unbroken one" (
+  seed: Int,
+  weather: Weather,
+  is_brief: Bool,
+  is_near: Bool,
+  has_small_blocks: Bool,
+) {
+  var mission = crowded_mission(seed, weather), luck = random.new(seed)
+  if is_brief { mission = with_brief_periods(mission) }
+  if is_near { mission.light_time = 0 }
+  if has_small_blocks { mission.recorder.packets_per_block = 2 }
+  unbroken = fly_until(mission, "unbroken", none)
+
+  var pieces = ""
+  entries = journal.parse(io.read("unbroken/journal"))
+  for time in entries.map(entry => entry.time + luck.below(2)).sorted() {
+    pieces.add(fly_until(mission, "paused", time).timeline)
+  }
+
+  last = fly_until(mission, "paused", none)
+  expect pieces + last.timeline == unbroken.timeline and last.catalog == unbroken.catalog
+  expect io.read("paused/packets.bin") == io.read("unbroken/packets.bin")
+}
+
+fn is_given_up(span: Span, findings: audit.Findings) -> Bool {
+  List
+    .filled_by(span.size(), at => span.start + at)
+    .any(packet => findings.erased_blocks.has(packet / 10) and not findings.archived.has(packet))
+}
+
+// Keeps the periods whose requests have left by `time`, and takes all else from the draft.
+fn replanned(mission: Mission, time: Seconds, draft: Mission) -> Mission {
+  begun = mission.periods.filter(one => one.start - 1000 <= time)
+  delay = max(time + 1, (begun.last()?.end else 0) - 1000)
+  added = draft.periods.map(one => Period { ..one, start: one.start + delay, end: one.end + delay })
+  Mission { ..draft, periods: begun + added, simulation: mission.simulation }
+}
+
+fn trimmed(take mission: Mission, findings: audit.Findings) -> Mission {
+  mission.observations.retain(one => not is_given_up(one.packets, findings))
+  mission.calibrations.retain(one => not is_given_up(one.packets, findings))
+  for edit listed in mission.observations {
+    listed.calibrations.retain(one => not is_given_up(one.packets, findings))
+  }
+
+  mission
+}
+
+test "the rules hold across all of a playback's runs, whatever is edited between them" (
+  seed: Int,
+  weather: Weather,
+  is_brief: Bool,
+) {
+  var mission = crowded_mission(seed, weather), luck = random.new(seed)
+  var findings = audit.Findings {}, first = 0
+  for _ in 0..5 {
+    until = first + luck.below(3000)
+    run = audit.Run { first, last: min(until, mission.end()) }
+    outcome = fly_until(mission, "out", until)
+    findings = check_timeline(mission, outcome.timeline, findings)
+    check_order_times(mission, findings, run)
+    check_choices(mission, findings, run)
+    check_catalog(mission, outcome.catalog, findings.archived)
+    expect io.read("out/packets.bin") == frames_of(mission, findings.archived)
+
+    // An answer is stored just if it's wanted when it's due, whatever it was asked for.
+    due = findings.asked
+      .filter(request => run.has(request.due))
+      .flat_map(request => request.packets)
+    wanted = wanted_packets(mission)
+    expect findings.archived_at.all((packet, time) => time < first or wanted.has(packet))
+    if weather is :clear {
+      expect due.all(packet => not wanted.has(packet) or findings.archived.has(packet))
+    }
+
+    drawn = crowded_mission(luck.below(1 << 60), weather)
+    edited = replanned(mission, run.last, if is_brief { with_brief_periods(drawn) } else { drawn })
+    mission = trimmed(edited, findings)
+    if mission != edited {
+      expect fly_until(edited, "out", none) fails history.CannotResume { .. }
+    }
+
+    first = run.last + 1
+  }
+}
+
+test "a bridge is stored if it's wanted when its answer is due, even if it was heard earlier" {
+  // Packets 0, 20 and 21 all come in the first second, though their answers are due a second apart.
+  periods = [Period { start: 1000, end: 1002, capacity: 6, commands: 2 }]
+  listed = [0, 20, 24].map(packet => observation("{packet}", Span(packet, packet + 1)))
+  expect fly_until(mission_with(listed, periods), "out", 1001).timeline
+    .ends_with("archived 0,20 (0 damaged, 1 not needed)\n")
+
+  resumed = fly_until(mission_with([observation("bridge", Span(21, 24))], periods), "out", none)
+  expect resumed.timeline.contains("archived 21-23 (0 damaged, 1 not needed)")
+}
+
+test "a playback stays where it stood if its last periods are removed" {
+  mission = mission_with([], [period(1000, 1, 1), period(9000, 1, 1)])
+  _ = fly_until(mission, "out", 5000)
+  _ = fly_until(mission_with([], mission.periods[..1]), "out", none)
+  expect fly_until(mission, "out", 4999) fails history.CannotResume { .. }
+  _ = fly_until(mission, "out", 5000)
 }
