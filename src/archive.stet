@@ -84,7 +84,7 @@ fn begin_run(folder: Path, take lock: io.Lock, past: History, mission: Mission) 
   // The journal is written afresh, since its last line may be torn or not yet on the disk. It comes
   // before packets.bin, or a crash could leave a used folder with nothing to resume.
   began = Entry { time: past.time(), event: :run_began(Terms(mission)) }
-  io.save(journal_path(folder), past.entries.map(entry => entry.line()).join("") + began.line())
+  io.save(journal_path(folder), journal.text_of(past.entries + [began]))
 
   // Any further frames were never counted. Their answer is still awaited, and brings them again.
   frames = io.open_to_write(frames_path(folder))
@@ -102,13 +102,13 @@ pub fn Archive.record(self, entry: Entry) {
 
   claim io.File.add.calls.size <= 1
   claim before io.File.add(file, bytes) {
-    identical(file, @journal) and bytes == entry.line().bytes
+    identical(file, @journal) and last Entry.line(entry, _) returned line and bytes == line.bytes
   }
 
   claim before io.File.sync(file) { identical(file, @journal) }
-  claim never uses files except [io.File.add, io.File.sync]
+  claim never uses files except [io.File.size, io.File.add, io.File.sync]
 
-  @journal.add(entry.line())
+  @journal.add(entry.line(@journal.size()))
   @journal.sync()
 }
 

@@ -1,5 +1,5 @@
-// The record from which a playback is resumed. It has a line for each entry: a CRC-32 in hex, a
-// space, and the JSON that the checksum is for.
+// The record from which a playback is resumed. It has a line for each entry, with a CRC-32 of the
+// rest of the line, the line's offset in the file, and the entry as JSON.
 import crc
 import json { Json }
 import ./ledger { Request }
@@ -36,9 +36,15 @@ pub data Entry { time: Seconds, event: Event }
 
 pub Entry is Json { is_saved = true }
 
-pub fn Entry.line(self) -> Text {
-  text = json.encode(self)
+pub fn Entry.line(self, offset: Size) -> Text {
+  text = "{offset} {json.encode(self)}"
   "{checksum(text)} {text}\n"
+}
+
+pub fn text_of(entries: [Entry]) -> Text {
+  var text = ""
+  for entry in entries { text.add(entry.line(text.size)) }
+  text
 }
 
 fn checksum(text: [u8]) -> Text { crc.crc32(0, text).hex(8) }
@@ -52,14 +58,17 @@ pub Damaged is Shown {
 // Each line is synced before the next is written, so a crash can only tear the last. That one is
 // left out, since nothing was done on the strength of it.
 pub fn parse(source: [u8]) -> List<Entry> {
-  var entries = List<Entry>(), is_torn = false
+  var entries = List<Entry>(), is_torn = false, offset = 0
   for line in source.split('\n') {
     if line.cut(' ') is (sum, some(text)) and sum == checksum(text).bytes {
       if is_torn { fail Damaged {} }
-      entries.push(json.decode_saved<Entry>(text) catch _ { fail Damaged {} })
+      encoded = text.strip_prefix("{offset} ") else fail Damaged {}
+      entries.push(json.decode_saved<Entry>(encoded) catch _ { fail Damaged {} })
     } else {
       is_torn = true
     }
+
+    offset += line.size + 1
   }
 
   entries

@@ -4,7 +4,7 @@ const sample: List<Entry> = [
   Entry { time: 9, event: :run_ended },
 ]
 
-fn written(entries: [Entry]) -> List<u8> { entries.flat_map(entry => entry.line().into_bytes()) }
+fn written(entries: [Entry]) -> List<u8> { text_of(entries).into_bytes() }
 
 test "entries read back" (entries: List<Entry>) { expect parse(written(entries)) == entries }
 
@@ -17,7 +17,7 @@ test "a torn last line is left out" {
 }
 
 test "damage to an earlier line isn't taken for the journal's end" {
-  for at in 0..sample[0].line().size {
+  for at in 0..sample[0].line(0).size {
     var source = written(sample)
     source[at] ^= 1
     expect parse(source) fails Damaged {}
@@ -25,5 +25,11 @@ test "damage to an earlier line isn't taken for the journal's end" {
 }
 
 test "an intact line that can't be understood isn't taken for a torn one" {
-  expect parse("{checksum("[]")} []\n") fails Damaged {}
+  expect parse("{checksum("0 []")} 0 []\n") fails Damaged {}
+}
+
+test "lines can't be dropped, repeated or moved" {
+  order: List<Int> = each([1, 2], [0, 2], [0, 0, 1], [1, 0], [0, 1, 2, 2])
+  text = text_of(sample)
+  expect parse(order.map(at => "{text.lines()[at]}\n").join("")) fails Damaged {}
 }

@@ -3,7 +3,7 @@ import json
 import tasks
 import server/scenarios {
   CommandResult, power_loss, read_file, read_file_bytes, remove_file, run_command, set_disk_fault,
-  start_command, wait, write_file,
+  start_command, wait, wait_for, write_file,
 }
 import ./audit
 import ./catalog { Catalog, Gap }
@@ -530,5 +530,141 @@ test "a folder with no playback, or one with no journal, has nothing to resume" 
     _ = run_command("mission.json out")
     remove_file("out/journal")
     expect_refusal("mission.json out --resume", "flyby: nothing to resume\n")
+  })
+}
+
+const lossy_mission = small_mission.replace(
+  `"periods"`,
+  `"simulation": {"seed": 4, "packet_loss": 0.05, "packet_damage": 0.05}, "periods"`,
+)
+
+fn events_in(stdout: Str) -> List<Text> {
+  stdout.lines().filter(line => line.contains("  period ")).map(line => copy line)
+}
+
+// Finishes the playback in out/, which has printed `earlier`, and compares it with the one in
+// whole/.
+fn expect_same_end(earlier: Str, unbroken: Str) {
+  var last = run_command("mission.json out --timeline --resume")
+  if last.stderr.contains("nothing to resume") {
+    expect earlier == ""
+    last = run_command("mission.json out --timeline")
+  }
+
+  power_loss()
+  expect last.exit_code == 0 and unbroken.ends_with(last.stdout)
+  expect results_in("out") == results_in("whole")
+
+  // Nothing that was shown happens a second time.
+  shown = events_in(earlier) + events_in(last.stdout)
+  expect shown == events_in(unbroken).filter(event => shown.has(event))
+}
+
+test "whatever stops a playback, it's resumed to the same end" with scenarios {
+  with_mission(lossy_mission, () => {
+    unbroken = run_command("mission.json whole --timeline").stdout
+    expect unbroken.contains("erasure") and unbroken.contains("1 damaged")
+    expect_same_end(simulate(() => run_command("mission.json out --timeline")).stdout, unbroken)
+  })
+}
+
+test "whatever stops a resume, the next one comes to the same end" with scenarios {
+  with_mission(lossy_mission, () => {
+    unbroken = run_command("mission.json whole --timeline").stdout
+    paused = run_command("mission.json out --timeline --until 5h").stdout
+    for path in ["out/packets.bin", "out/journal"] {
+      write_file(path, concat([read_file_bytes(path) else panic("a pause leaves it"), "torn"]))
+    }
+
+    stopped = simulate(() => run_command("mission.json out --timeline --resume")).stdout
+    expect_same_end(paused + stopped, unbroken)
+  })
+}
+
+test "a signal in the middle of a step leaves nothing out of the timelines" with scenarios {
+  delay = 70ms * each(0..12)
+  with_mission(lossy_mission, () => {
+    unbroken = run_command("mission.json whole --timeline").stdout
+    set_disk_fault(:slow(100ms))
+    process = start_command("mission.json out --timeline")
+    wait_for(1m, () => process.stdout() != "")
+    wait(delay)
+    process.signal(:term)
+    expect process.wait_for_exit(1m) is not none
+    set_disk_fault(:ok)
+
+    resumed = run_command("mission.json out --timeline --resume").stdout
+    expect events_in(process.stdout() + resumed) == events_in(unbroken)
+    expect results_in("out") == results_in("whole")
+  })
+}
+
+test "a playback that a full disk stopped is resumed once there's room" with scenarios {
+  with_mission(lossy_mission, () => {
+    unbroken = run_command("mission.json whole --timeline").stdout
+    process = start_command("mission.json out --speed 3600 --timeline --until 6h")
+    wait(3s)
+    set_disk_fault(:full)
+    expect process.wait_for_exit(1m) == 1 and not process.stdout().contains("paused")
+    set_disk_fault(:ok)
+    expect_same_end(process.stdout(), unbroken)
+  })
+}
+
+test "a folder that another run is using is refused" with scenarios {
+  with_tool(() => {
+    process = start_command("mission.json out --speed 3600")
+    wait(1s)
+    expect_refusal("mission.json out --resume", "flyby: another run is using the folder\n")
+    expect process.wait_for_exit(1m) == 0
+  })
+}
+
+test "two resumes at once store each packet once" with scenarios {
+  with_tool(() => {
+    _ = run_command("mission.json whole")
+    _ = run_command("mission.json out --until 1h")
+    results =
+      simulate(only: [], () => tasks.map_index(2, _ => run_command("mission.json out --resume")))
+    expect results.all(one => one.exit_code == 0 or one.stderr.contains("another run"))
+    expect results_in("out") == results_in("whole")
+  })
+}
+
+test "damage to what was saved is refused" with scenarios {
+  (name, reason) =
+    each(("packets.bin", "flyby: packet 0 was archived"), ("journal", "journal is damaged"))
+  with_tool(() => {
+    _ = run_command("mission.json out --until 5h")
+    var contents = read_file_bytes("out/{name}") else panic("a pause leaves it")
+    contents[10] ^= 1
+    write_file("out/{name}", contents)
+    expect_refusal("mission.json out --resume", reason)
+  })
+}
+
+test "a resume doesn't wait again for time that's past" with scenarios {
+  with_tool(() => {
+    _ = run_command("mission.json out --until 6h")
+    process = start_command("mission.json out --resume --speed 60")
+    expect process.wait_for_exit(59s) is none
+    expect process.wait_for_exit(2s) == 0
+  })
+}
+
+test "a finished playback stands at its end, and can be given another period" with scenarios {
+  longer = small_mission
+    .replace(`"2h"`, `"120m"`)
+    .replace(`"7h",`, `"7h", "capacity": 15, "commands": 2}, {"start": "START", "end": "12h",`)
+
+  with_tool(() => {
+    _ = run_command("mission.json out --until 9d")
+    expect_output("mission.json out --resume --timeline", small_summary)
+
+    write_file("mission.json", longer.replace("START", "11h"))
+    expect_refusal("mission.json out --resume", "period 3")
+
+    write_file("mission.json", longer.replace("START", "11h1s"))
+    expect run_command("mission.json out --resume").stdout.contains("20/35")
   })
 }
