@@ -9,7 +9,7 @@ pub type History {
   pub readonly terms: Terms? = none,                // The latest run's.
   pub readonly requests: List<List<Request>> = [],  // For each period whose requests have left.
   pub readonly ended_periods: Size = 0,
-  answered: Size = 0,  // How many requests of the first unfinished period were answered.
+  pub readonly last_answer: Seconds = 0,  // All that was due by then has been taken in.
 }
 
 pub fn History.new(entries: [Entry]) -> History {
@@ -18,8 +18,8 @@ pub fn History.new(entries: [Entry]) -> History {
     match entry.event {
       :run_began(terms) => past.terms = terms
       :requested(requests) => past.requests.push(requests)
-      :answered(_) => past.answered += 1
-      :period_ended(_) => (past.ended_periods, past.answered) = (past.ended_periods + 1, 0)
+      :answered(_) => past.last_answer = entry.time
+      :period_ended(_) => past.ended_periods += 1
       :run_ended => {}
     }
   }
@@ -31,10 +31,8 @@ pub fn History.new(entries: [Entry]) -> History {
 pub fn History.time(self) -> Seconds { @entries.last()?.time else 0 }
 
 // Returns the period's requests that are still in flight, or none if it has yet to send any.
-pub fn History.awaited(self, index: Size) -> [Request]? {
-  requests = try @requests.get(index)
-  if index < @ended_periods { return requests[..0] }
-  requests[if index == @ended_periods { @answered } else { 0 }..]
+pub fn History.awaited(self, index: Size) -> List<Request>? {
+  (try @requests.get(index)).filter(request => request.due > @last_answer)
 }
 
 pub spec fn was_archived(past: History, packet: Int) -> Bool {

@@ -5,17 +5,17 @@ import ./samples { mission_with, observation, period }
 const periods: List<Period> = [period(1000, 10, 2), period(2100, 10, 2), period(5000, 10, 2)]
 const plan = mission_with([observation("a", Span(12, 15)), observation("b", Span(90, 92))], periods)
 
-fn request(index: Size, first_slot: Size) -> Request {
-  Request { packets: Span(0, 1), period: index, first_slot, sent: 0, due: 0 }
+fn request(index: Size, due: Seconds) -> Request {
+  Request { packets: Span(0, 1), period: index, first_slot: 0, sent: 0, due }
 }
 
 const entries: List<Entry> = [
   Entry { time: 0, event: :run_began(Terms(plan)) },
-  Entry { time: 0, event: :requested([request(0, 0), request(0, 3)]) },
+  Entry { time: 0, event: :requested([request(0, 1030), request(0, 1050)]) },
   Entry { time: 1030, event: :answered([Span(12, 15)]) },
   Entry { time: 1050, event: :answered([Span(90, 92)]) },
   Entry { time: 1100, event: :period_ended([Span(1, 2), Span(9, 10)]) },
-  Entry { time: 1100, event: :requested([request(1, 0)]) },
+  Entry { time: 1100, event: :requested([request(1, 2110)]) },
 ]
 
 fn refusal(mission: Mission, until: Seconds? = none) -> Text {
@@ -26,7 +26,7 @@ fn refusal(mission: Mission, until: Seconds? = none) -> Text {
 test "a request is awaited from when it leaves until it's answered" {
   expect History(entries[..1]).awaited(0) is none
   expect History(entries[..2]).awaited(0)?.size == 2
-  expect History(entries[..3]).awaited(0) is some(left) and left == [request(0, 3)]
+  expect History(entries[..3]).awaited(0) is some(left) and left == [request(0, 1050)]
   expect History(entries).awaited(0)?.size == 0 and History(entries).awaited(1)?.size == 1
 }
 

@@ -23,12 +23,11 @@ pub fn Terms.new(mission: Mission) -> Terms {
   }
 }
 
-// Periods send their requests in order, and those are answered in order, so no event has to say
-// which one it's for.
+// Periods send their requests in order, and end in order, so no event has to name its period.
 pub type Event =
   | run_began(Terms)
-  | requested(List<Request>)  // All of one period's, even if there are none.
-  | answered(archived: List<Span>)
+  | requested(List<Request>)              // All of one period's, even if there are none.
+  | answered(archived: List<Span>)        // For all the answers that are due at this time.
   | period_ended(new_blocks: List<Span>)  // Its erase order adds these to the run's earlier ones.
   | run_ended
 

@@ -29,7 +29,7 @@ pub fn Space.new(mission: Mission) -> Space {
 // their way are delivered at once, since only their order and their slots decide what's heard, and
 // when.
 pub fn Space.resumed(mission: Mission, past: History, is_missing: fn(u32) -> Bool) -> Space {
-  var space = Space(mission), index = 0, unheard = List<Int>(), last_answer = 0
+  var space = Space(mission), index = 0, unheard = List<Int>()
   for entry in past.entries {
     match entry.event {
       :run_began(_) | :run_ended => unheard.clear()
@@ -41,7 +41,7 @@ pub fn Space.resumed(mission: Mission, past: History, is_missing: fn(u32) -> Boo
 
         index += 1
       }
-      :answered(_) => last_answer = entry.time
+      :answered(_) => {}
       // An order also names the blocks of its run's earlier ones, which matters if those were lost.
       :period_ended(new_blocks) => {
         for span in new_blocks {
@@ -56,7 +56,7 @@ pub fn Space.resumed(mission: Mission, past: History, is_missing: fn(u32) -> Boo
   // Times are rounded to seconds, so an answer's first frames may have come in with the one before.
   // Those aren't heard twice, unless the plan has come to want them before their own answer is due.
   space.downlink.retain(transmission => {
-    transmission.sent + mission.light_time > last_answer
+    transmission.sent + mission.light_time > past.last_answer
       or intact_packet(transmission.frame) is some(packet) and is_missing(packet.number)
   })
 

@@ -60,15 +60,15 @@ fn Playback.run_period(self, index: Size) {
   task = link.spacecraft_task + 1 + index
 
   awaited = if @past.awaited(index) is some(in_flight) {
-    copy in_flight
+    in_flight
   } else {
     sleep_until(task, @mission.uplink_time(period))
     as_cleanup(() => @send_requests(index))
   }
 
-  for request in awaited {
-    sleep_until(task, request.due)
-    as_cleanup(() => @archive_arrivals(index))
+  for due_together in awaited.chunks_by(request => request.due) {
+    sleep_until(task, due_together[0].due)
+    as_cleanup(() => @archive_arrivals(index, due_together.size))
   }
 
   if index >= @past.ended_periods {
@@ -160,7 +160,8 @@ spec fn lists(entry: Entry, batch: [Packet]) -> Bool {
   }
 }
 
-fn Playback.archive_arrivals(self, index: Size) {
+// Answers that are due in the same second come in together, and the first is credited with it all.
+fn Playback.archive_arrivals(self, index: Size, answer_count: Size) {
   // Only what arrived intact, and was still missing, is stored.
   claim before Archive.store(archive, stored) {
     identical(archive, @archive) and every packet in stored { has_arrived(packet) }
@@ -193,6 +194,7 @@ fn Playback.archive_arrivals(self, index: Size) {
   @record(:answered(archived))
   Ground.mark_archived(batch)
   @report(index, "archived {runs_text(archived)} ({damaged} damaged, {unneeded} not needed)")
+  for _ in 1..answer_count { @report(index, "archived none (0 damaged, 0 not needed)") }
 }
 
 fn Playback.record(self, take event: Event) {
