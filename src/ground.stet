@@ -55,8 +55,10 @@ fn rebooked(mission: Mission, past: History) -> Ledger {
   claim result.light_time == mission.light_time and result.periods == mission.periods
 
   var booked = Ledger(mission.light_time, mission.periods)
-  for request in past.requests[past.ended_periods..].flat_map(requests => requests) {
-    _ = booked.book_all(request.period, [request.packets], request.sent) catch refusal {
+  for requests in past.requests[past.ended_periods..] {
+    first = requests.first() else continue
+    ranges = requests.map(request => request.packets)
+    _ = booked.book_all(first.period, ranges, first.sent) catch refusal {
       panic("a request that was booked once can be booked again: {refusal}")
     }
   }

@@ -110,7 +110,8 @@ pub fn Ledger.book_all(edit self, index: Size, ranges: [Span], now: Seconds) -> 
       }
   }
 
-  var booked = List<Request>()
+  in_flight = @in_flight(now)
+  var booked = List<Request>(), booked_end = 0
   for at, range in ranges {
     invariant @light_time == old @light_time and @periods == old @periods
     invariant @requests == old @requests + booked and booked.size == at
@@ -118,6 +119,7 @@ pub fn Ledger.book_all(edit self, index: Size, ranges: [Span], now: Seconds) -> 
       request.packets == ranges[done] and request.period == index and request.sent == now
     }
 
+    invariant every request in booked { request.packets.end <= booked_end }
     invariant if index < @periods.size {
       @rooms[index].commands == (old @rooms)[index].commands - at
         and @rooms[index].capacity
@@ -132,13 +134,28 @@ pub fn Ledger.book_all(edit self, index: Size, ranges: [Span], now: Seconds) -> 
       every packet in range.start..range.end { not is_in_flight(self, packet, now) }
     }
 
-    booked.push(@book(index, range, now))
+    is_known_clear = range.start >= booked_end and not range.overlaps_any(in_flight)
+    booked.push(@book(index, range, now, is_known_clear))
+    booked_end = max(booked_end, range.end)
   }
 
   booked
 }
 
-fn Ledger.book(edit self, index: Size, packets: Span, now: Seconds) -> Request {
+// `is_known_clear` saves a search of all the earlier requests.
+fn Ledger.book(
+  edit self,
+  index: Size,
+  packets: Span,
+  now: Seconds,
+  is_known_clear: Bool = false,
+) -> Request {
+  proved require if is_known_clear {
+    every request in @requests {
+      not (request.due > now and request.packets.overlaps(packets))
+    }
+  }
+
   claim @requests == if succeeds { old @requests + [result] } else { old @requests }
   claim if succeeds {
     result.packets == packets and result.period == index and result.sent == now
@@ -162,7 +179,8 @@ fn Ledger.book(edit self, index: Size, packets: Span, now: Seconds) -> Request {
   if now + 2 * @light_time > period.start { fail Refusal.too_late }
   if room.commands == 0 { fail Refusal.too_many_commands }
   if packets.size() > room.capacity { fail Refusal.over_capacity }
-  if @requests.any(request => request.due > now and request.packets.overlaps(packets)) {
+  if not is_known_clear
+      and @requests.any(request => request.due > now and request.packets.overlaps(packets)) {
     prove every request in @requests {
       if request.due > now and request.packets.overlaps(packets) {
         is_in_flight(self, max(request.packets.start, packets.start), now)

@@ -30,3 +30,9 @@ test "a request has to fit its period, and be sent in time for it" {
   _ = ledger.book(0, Span(10, 11), 0)
   expect ledger.book(0, Span(20, 21), 0) fails :too_many_commands
 }
+
+test "ranges that are booked together are checked against the earlier ones, and each other" {
+  var ledger = sample()
+  expect ledger.book_all(0, [Span(0, 5), Span(4, 6)], 0) fails :still_in_flight
+  expect ledger.book_all(1, [Span(4, 6)], 1049) fails :still_in_flight
+}
