@@ -54,6 +54,15 @@ pub fn Records.new(mission: Mission, past: History) -> Records {
 fn rebooked(mission: Mission, past: History) -> Ledger {
   claim result.light_time == mission.light_time and result.periods == mission.periods
 
+  // What was asked for in an unfinished period is booked again, as of the time that it left.
+  claim every requests in past.requests[past.ended_periods..] {
+    every request in requests {
+      any again in result.requests {
+        again.packets == request.packets and again.sent == requests[0].sent
+      }
+    }
+  }
+
   var booked = Ledger(mission.light_time, mission.periods)
   for requests in past.requests[past.ended_periods..] {
     first = requests.first() else continue
@@ -144,7 +153,7 @@ fn Records.note_order(edit self, blocks: [Int]) -> List<Span> {
   }
 
   earlier = replace(edit @last_order, spans.runs(blocks))
-  @last_order.flat_map(span => span.without(earlier))
+  spans.difference(@last_order, earlier)
 }
 
 fn Records.catalog(self) -> Catalog {

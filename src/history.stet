@@ -79,7 +79,11 @@ fn History.given_up(self, recorder: Recorder) -> List<Span> {
 
   archived = spans.joined(@archived())
   erased = @ordered_blocks().map(blocks => packets_in(blocks, recorder))
-  spans.joined(erased.flat_map(packets => packets.without(archived)))
+  prove every packet in 0..recorder.packets {
+    covers(erased, packet) == was_ordered_erased(self, packet / recorder.packets_per_block)
+  }
+
+  spans.joined(spans.difference(erased, archived))
 }
 
 spec fn is_given_up(past: History, recorder: Recorder, packet: Int) -> Bool {
@@ -117,14 +121,7 @@ pub fn History.check_plan(self, mission: Mission, until: Seconds?) {
   claim if succeeds and until is some(time) { time >= @time() }
 
   // Nobody is left waiting for a packet that may have been erased.
-  claim if succeeds {
-    (every observation in mission.observations {
-      is_retrievable(self, mission.recorder, observation.packets)
-    })
-      and every calibration in mission.calibrations {
-        is_retrievable(self, mission.recorder, calibration.packets)
-      }
-  }
+  claim if succeeds { lists_only_retrievable(self, mission) }
 
   terms = @terms else fail nothing_to_resume
   var changed = List<Text>()
@@ -156,6 +153,11 @@ spec fn keeps_begun(periods: [Period], others: [Period], start: Int) -> Bool {
   }
 }
 
+spec fn lists_only_retrievable(past: History, mission: Mission) -> Bool {
+  (every one in mission.observations { is_retrievable(past, mission.recorder, one.packets) })
+    and every one in mission.calibrations { is_retrievable(past, mission.recorder, one.packets) }
+}
+
 spec fn is_retrievable(past: History, recorder: Recorder, packets: Span) -> Bool {
   every packet in 0..recorder.packets {
     not (packets.start <= packet < packets.end and is_given_up(past, recorder, packet))
@@ -164,6 +166,10 @@ spec fn is_retrievable(past: History, recorder: Recorder, packets: Span) -> Bool
 
 // Finds the first period that differs, of those whose requests leave by `time` in either plan.
 fn first_rewritten(earlier: [Period], mission: Mission, time: Seconds) -> Int? {
+  claim (result is none)
+    == (keeps_begun(earlier, mission.periods, time + 2 * mission.light_time)
+      and keeps_begun(mission.periods, earlier, time + 2 * mission.light_time))
+
   for index in 0..max(earlier.size, mission.periods.size) {
     (was, now) = (earlier.get(index), mission.periods.get(index))
     if was == now { continue }
@@ -176,17 +182,23 @@ fn first_rewritten(earlier: [Period], mission: Mission, time: Seconds) -> Int? {
 
 // It names all that has to be trimmed, so that one edit will do.
 fn History.check_listed(self, mission: Mission) {
+  claim if succeeds { lists_only_retrievable(self, mission) }
+
   given_up = @given_up(mission.recorder)
-  listed = mission.observations.map(one => (one.name, one.packets))
-    + mission.calibrations.map(one => (one.name, one.packets))
-
   var reasons = List<Text>()
-  for (name, packets) in listed {
-    lost = within([packets], given_up)
-    if not lost.is_empty() {
-      reasons.push("{name}: packets {runs_text(lost)} aren't archived, and were ordered erased")
-    }
-  }
-
+  for one in mission.observations { note_lost(edit reasons, one.name, one.packets, given_up) }
+  for one in mission.calibrations { note_lost(edit reasons, one.name, one.packets, given_up) }
   if not reasons.is_empty() { fail CannotResume { reason: reasons.join("; ") } }
+}
+
+fn note_lost(edit reasons: List<Text>, name: Str, packets: Span, given_up: [Span]) {
+  proved require are_apart(given_up)
+  claim reasons.is_empty()
+    == ((old reasons).is_empty()
+      and every packet in packets.start..packets.end { not covers(given_up, packet) })
+
+  lost = within([packets], given_up)
+  if lost.is_empty() { return }
+  prove covers(lost, lost[0].start)
+  reasons.push("{name}: packets {runs_text(lost)} aren't archived, and were ordered erased")
 }

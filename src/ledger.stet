@@ -135,6 +135,12 @@ pub fn Ledger.book_all(edit self, index: Size, ranges: [Span], now: Seconds) -> 
     }
 
     is_known_clear = range.start >= booked_end and not range.overlaps_any(in_flight)
+    prove every request in old @requests {
+      if request.due > now and request.packets.overlaps(range) {
+        covers(in_flight, max(request.packets.start, range.start))
+      }
+    }
+
     booked.push(@book(index, range, now, is_known_clear))
     booked_end = max(booked_end, range.end)
   }

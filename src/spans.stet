@@ -117,6 +117,16 @@ pub fn Span.without(self, sorted: [Span]) -> List<Span> {
 
 expect Span(2, 9).without([Span(0, 3), Span(5, 6), Span(9, 10)]) == [Span(3, 5), Span(6, 9)]
 
+// Returns the parts of `spans` that are in none of `sorted`.
+pub fn difference(spans: [Span], sorted: [Span]) -> List<Span> {
+  proved require are_apart(sorted)
+  claim every number: Int {
+    covers(result, number) == (covers(spans, number) and not covers(sorted, number))
+  }
+
+  spans.flat_map(span => span.without(sorted))
+}
+
 // Returns the parts of `sorted` that are in each of the windows, window by window.
 pub fn within(windows: [Span], sorted: [Span]) -> List<Span> {
   proved require are_apart(sorted)
