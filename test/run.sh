@@ -38,3 +38,10 @@ done
 kill -TERM "$pid"
 expect_exit 143 wait "$pid"
 grep -q unretrieved stopped/catalog.json
+
+# It can be resumed, paused and resumed again, and ends as an unbroken one does.
+"$PROGRAM" "$mission" stopped --resume --until 30h > paused.out
+grep -qx 'paused at 30h00m00s' paused.out
+"$PROGRAM" "$mission" stopped --resume > resumed.out
+cmp fast/packets.bin stopped/packets.bin
+cmp fast/catalog.json stopped/catalog.json
