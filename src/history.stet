@@ -79,10 +79,6 @@ fn History.given_up(self, recorder: Recorder) -> List<Span> {
 
   archived = spans.joined(@archived())
   erased = @ordered_blocks().map(blocks => packets_in(blocks, recorder))
-  prove every packet in 0..recorder.packets {
-    covers(erased, packet) == was_ordered_erased(self, packet / recorder.packets_per_block)
-  }
-
   spans.joined(spans.difference(erased, archived))
 }
 

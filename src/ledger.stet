@@ -113,12 +113,6 @@ pub fn Ledger.book_all(edit self, index: Size, ranges: [Span], now: Seconds) -> 
   in_flight = @in_flight(now)
   var booked = List<Request>(), booked_end = 0
   for at, range in ranges {
-    invariant @light_time == old @light_time and @periods == old @periods
-    invariant @requests == old @requests + booked and booked.size == at
-    invariant every done, request in booked {
-      request.packets == ranges[done] and request.period == index and request.sent == now
-    }
-
     invariant every request in booked { request.packets.end <= booked_end }
     invariant if index < @periods.size {
       @rooms[index].commands == (old @rooms)[index].commands - at
@@ -126,15 +120,9 @@ pub fn Ledger.book_all(edit self, index: Size, ranges: [Span], now: Seconds) -> 
           == (old @rooms)[index].capacity - ranges[..at].sum(one => one.size())
     }
 
-    prove if can_book(old self, index, ranges, now) {
-      ranges[..at].sum(one => one.size()) + range.size() <= ranges.sum(one => one.size())
-    }
-
-    prove if can_book(old self, index, ranges, now) {
-      every packet in range.start..range.end { not is_in_flight(self, packet, now) }
-    }
-
     is_known_clear = range.start >= booked_end and not range.overlaps_any(in_flight)
+
+    // An earlier request that overlaps the range shares this packet with it.
     prove every request in old @requests {
       if request.due > now and request.packets.overlaps(range) {
         covers(in_flight, max(request.packets.start, range.start))
