@@ -57,5 +57,6 @@ These hold across all the runs of a playback, whatever was edited between them.
   listed, orders stop naming it, though it still counts as having been ordered erased.
 - A mission file that's invalid by itself is refused for that, before it's compared with the past.
 - With `--speed`, a run lasts until the time at which it will stand, even if nothing happens then.
+  A resume is paced from the standing time, so a wait that a signal cut short starts over.
 - Only a run that reaches its `--until` prints `paused at`.
 - A journal that's damaged anywhere but at its end is refused.

@@ -9,13 +9,13 @@ import tasks
 import ./archive { Archive }
 import ./catalog { Catalog }
 import ./ground { Ground, Records }
+import ./history { History }
 import ./inventory { Inventory }
 import ./link
 import ./mission { time_text }
 import ./mission_clock { Speed }
 import ./mission_file { Time }
 import ./playback { Playback }
-import ./history { History }
 
 // Nothing gets around the claims on these functions.
 claim never uses link.send except [Playback.send_requests, Playback.end_period]
@@ -24,6 +24,8 @@ claim never uses Records.book except [Playback.send_requests]
 claim never uses Playback.send_requests except [Playback.run_period]
 claim never uses Playback.end_period except [Playback.run_period]
 claim never uses Inventory.mark_archived except [Playback.archive_arrivals]
+claim never uses Inventory.mark_all_archived except [Records.new]
+claim never uses Archive.record except [Playback.run]
 claim never uses Archive.store except [Playback.archive_arrivals]
 claim never uses Archive.save_catalog except [play_and_catalog]
 

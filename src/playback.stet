@@ -53,6 +53,7 @@ fn Playback.run_period(self, index: Size) {
   spec was_sent = index < @past.requests.size
   claim Playback.send_requests.calls.size <= 1 and Playback.end_period.calls.size <= 1
   claim before Playback.send_requests(_, sent_index) { sent_index == index and not was_sent }
+  claim before Playback.send_requests(_, _) { sleep_until.calls.size == 1 }
   claim before Playback.end_period(_, _) { was_sent or Playback.send_requests returned _ }
   claim if succeeds { was_sent or Playback.send_requests returned _ }
 
