@@ -1,27 +1,26 @@
 # Notes
 
 ## Open questions
-- A playback is paused between periods, and all the later ones are then removed. Does it go back to
-  its last period's end? For now it stays where it stood, since mission time never runs backward.
-- A crash can leave intact frames at the end of packets.bin that were never counted as archived.
-  Should they be kept even if the new plan doesn't want them? For now they're cut off with the
-  damaged ones. Their answer is still in flight, so they're stored again if they're still wanted.
+None.
 
 ## Rules that must always hold
 These hold across all the runs of a playback, whatever was edited between them.
 1. No packet is asked for again until the earlier request for it has had time to be answered.
-2. No block is ordered erased unless something in it, and everything wanted in it, has arrived
-   intact and been saved to disk.
+2. No block is ordered erased unless everything wanted in it has arrived intact and been saved to
+   disk. None is erased unread, unless it holds part of a discarded observation.
 3. No listening period is asked for more packets than it can carry, or with more commands than it
    allows.
-4. An observation that can be finished, with its calibration, is served before one that can't, and
-   is never passed over without being judged.
+4. Unless it's discarded, an observation that can be finished, with its calibration, is served
+   before one that can't, and is never passed over without being judged.
 5. The catalog calls an observation complete only if all of it and all of its calibration are in the
    archive.
 6. However often and however a playback is stopped, resuming it with the same mission ends with the
    same packets.bin and catalog.json, byte for byte, as one unbroken run.
 7. No resume loses an archived packet, stores one twice, or forgets a command that left.
 8. A resume that's refused leaves the folder as it was.
+9. No listening time is spent for the sake of an observation once it's discarded, beyond the
+   requests that have already left.
+10. Discarding takes nothing out of packets.bin.
 
 ## Other rules
 - A period's requests leave exactly one round trip before it starts, and fill its slots in packet
@@ -40,21 +39,28 @@ These hold across all the runs of a playback, whatever was edited between them.
   one that's listed first.
 - An observation's calibration is asked for before its own packets, unless another order leaves the
   later periods better able to finish it, or as able, and carries more of the two. A calibration
-  that no observation uses comes last of all.
+  that no observation uses, or only discarded ones, comes last of all.
 - Observations and calibrations may share packets, but not names.
-- A packet is "wanted" if it's part of any listed observation or calibration, used or not.
-- A block is erasable exactly when it holds a wanted packet, and all of its wanted packets are
-  archived. One with nothing wanted is kept, even if it was requested to bridge two gaps.
+- A packet is "listed" if it's part of any observation or calibration, used or not. It's "wanted"
+  too, unless all that list it are discarded observations.
+- A block is erasable exactly when it holds a listed packet, and all of its wanted packets are
+  archived. One with nothing listed is kept, even if it was requested to bridge two gaps.
+- A calibration with a `discard` field is refused, even if it's `false`.
 - Each erase order names every erasable block, so it makes up for a lost one, and there's no order
   while none is erasable. Orders aren't acknowledged, so if the last one is lost, its newest blocks
   stay on the recorder.
 - Erase orders don't count against a period's commands.
 - After a signal, a failure or a crash, a playback stands at the last event that it recorded, or
   where that run began. Other events at that same time may be still to come, under the new plan.
+- A playback never stands earlier than it stood, even if all its later periods are removed.
+- Frames that a crash left uncounted are cut off by a resume, even intact ones. Their answer is
+  still in flight, so they're stored again if they're still wanted.
 - An event is recorded before it's printed. So no timeline repeats one, but a crash or a failure
   between the two leaves it out of them all.
 - "Wanted" and "erasable" go by the mission file of the run at hand. So once nothing in a block is
   listed, orders stop naming it, though it still counts as having been ordered erased.
+- On a resume, a discarded observation may list packets that were ordered erased unarchived, even if
+  it's new or has grown.
 - A mission file that's invalid by itself is refused for that, before it's compared with the past.
 - With `--speed`, a run lasts until the time at which it will stand, even if nothing happens then.
   A resume is paced from the standing time, so a wait that a signal cut short starts over.
