@@ -1,7 +1,7 @@
 // What a playback ends with: how much of each observation is in the archive.
 import json { Json }
 import unicode
-import ./inventory { Inventory }
+import ./inventory { Inventory, is_missing }
 import ./mission { Mission, Observation }
 import ./spans { Span }
 
@@ -23,11 +23,11 @@ pub data Catalog { observations: List<Entry>, calibrations: List<Entry> }
 pub Catalog is Json
 
 spec fn has_all(inventory: Inventory, packets: Span) -> Bool {
-  every packet in packets.start..packets.end { inventory.is_missing.get(packet) == false }
+  every packet in packets.start..packets.end { inventory.states.get(packet)?.is_missing == false }
 }
 
 spec fn has_none(inventory: Inventory, packets: Span) -> Bool {
-  every packet in packets.start..packets.end { inventory.is_missing.get(packet) == true }
+  every packet in packets.start..packets.end { is_missing(inventory, packet) }
 }
 
 spec fn is_complete(observation: Observation, inventory: Inventory) -> Bool {
@@ -39,11 +39,12 @@ fn status_of(observation: Observation, inventory: Inventory) -> Status {
   claim (result is :complete) == is_complete(observation, inventory)
   claim (result is :unretrieved) == has_none(inventory, observation.packets)
 
-  is_missing = inventory.is_missing[observation.packets.start..observation.packets.end]
-  if not is_missing.has(false) { return :unretrieved }
+  states = inventory.states[observation.packets.start..observation.packets.end]
+  missing = states.count(state => state.is_missing)
+  if missing == states.size { return :unretrieved }
   is_calibrated =
     observation.calibrations.all(calibration => inventory.gaps(calibration.packets).is_empty())
-  if is_calibrated and not is_missing.has(true) { :complete } else { :partial }
+  if is_calibrated and missing == 0 { :complete } else { :partial }
 }
 
 fn entry_for(observation: Observation, inventory: Inventory) -> Entry {

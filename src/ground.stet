@@ -1,7 +1,7 @@
 // What the ground knows, which the periods' tasks share.
 import ./catalog { Catalog }
 import ./history { History, was_archived }
-import ./inventory { Inventory, flags_wanted_blocks, is_wanted, needs }
+import ./inventory { Inventory, State, flags_wanted_blocks, is_wanted, needs }
 import ./ledger { Ledger, Request, is_in_time }
 import ./mission { Mission, Seconds }
 import ./packets { Packet }
@@ -20,11 +20,12 @@ pub type Records {
   claim flags_wanted_blocks(@inventory.holds_wanted, @mission)
   claim are_apart(@last_order)
 
-  // A wanted packet is missing until it's been stored.
-  claim @inventory.is_missing.size == @mission.recorder.packets
+  // A wanted packet is awaited until it's been stored.
+  claim @inventory.states.size == @mission.recorder.packets
     and @inventory.block_size == @mission.recorder.packets_per_block
-    and every number, is_missing in @inventory.is_missing {
-      is_missing == (is_wanted(@mission, number) and not is_stored(number, @earlier, @archived))
+    and every number, state in @inventory.states {
+      (state is :awaited)
+        == (is_wanted(@mission, number) and not is_stored(number, @earlier, @archived))
     }
 
 spec fn is_stored(number: Int, earlier: [Span], archived: [Packet]) -> Bool {
@@ -33,7 +34,7 @@ spec fn is_stored(number: Int, earlier: [Span], archived: [Packet]) -> Bool {
 
 pub shared port Ground = Records {
   book,
-  is_missing,
+  is_awaited,
   mark_archived,
   erasable_blocks,
   note_order,
@@ -91,20 +92,20 @@ fn Records.book(edit self, index: Size, now: Seconds) -> List<Request> {
 }
 
 // Damage could get past a checksum, so a frame's number may not be on the recorder.
-fn Records.is_missing(self, number: u32) -> Bool {
+fn Records.is_awaited(self, number: u32) -> Bool {
   claim result
     == (number < @mission.recorder.packets
       and is_wanted(@mission, number)
       and not is_stored(number, @earlier, @archived))
 
-  @inventory.is_missing.get(number) == true
+  @inventory.states.get(number) is some(:awaited)
 }
 
 fn Records.mark_archived(edit self, batch: [Packet]) {
   claim @archived == old @archived + batch
-  claim every number, was_missing in old @inventory.is_missing {
-    @inventory.is_missing.get(number)
-      == (was_missing and not batch.any(packet => packet.number == number))
+  claim every number, earlier in old @inventory.states {
+    @inventory.states.get(number)
+      == if batch.any(packet => packet.number == number) { State.archived } else { earlier }
   }
 
   for packet in batch { @inventory.mark_archived(packet.number) }

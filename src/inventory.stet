@@ -3,10 +3,20 @@
 import ./mission { Mission, Observation, PacketCount }
 import ./spans { Span, covers }
 
+pub table State | is_missing: Bool {
+  unlisted      | false
+  awaited       | true
+  archived      | false
+}
+
 pub type Inventory {
-  pub readonly is_missing: List<Bool>,    // One for each packet.
+  pub readonly states: List<State>,       // One for each packet.
   pub readonly holds_wanted: List<Bool>,  // One for each block.
   pub readonly block_size: PacketCount,
+}
+
+pub spec fn is_missing(inventory: Inventory, packet: Int) -> Bool {
+  inventory.states.get(packet) is some(state) and state.is_missing
 }
 
 // Is the packet part of the observation, or of its calibration?
@@ -34,75 +44,73 @@ pub spec fn flags_wanted_blocks(flags: [Bool], mission: Mission) -> Bool {
 }
 
 pub fn Inventory.new(mission: Mission) -> Inventory {
-  claim result.is_missing.size == mission.recorder.packets
+  claim result.states.size == mission.recorder.packets
   claim result.block_size == mission.recorder.packets_per_block
-  claim every packet in 0..mission.recorder.packets {
-    result.is_missing[packet] == is_wanted(mission, packet)
-  }
-
+  claim every packet, state in result.states { (state is :awaited) == is_wanted(mission, packet) }
   claim flags_wanted_blocks(result.holds_wanted, mission)
 
-  var is_missing = List.filled(mission.recorder.packets, false)
-  for observation in mission.observations { mark_needs(edit is_missing, observation) }
-  for calibration in mission.calibrations { mark(edit is_missing, calibration.packets) }
+  var states = List.filled(mission.recorder.packets, State.unlisted)
+  for observation in mission.observations { mark_needs(edit states, observation) }
+  for calibration in mission.calibrations { mark(edit states, calibration.packets, :awaited) }
 
   block_size = mission.recorder.packets_per_block
-  block_count = is_missing.size.ceil_div(block_size)
-  holds_wanted = List.filled_by(block_count, block => any_in_block(is_missing, block, block_size))
-  Inventory { is_missing, holds_wanted, block_size }
+  block_count = states.size.ceil_div(block_size)
+  holds_wanted =
+    List.filled_by(block_count, block => any_in_block(states, block, block_size, :awaited))
+  Inventory { states, holds_wanted, block_size }
 }
 
-fn any_in_block(flags: [Bool], block: Size, block_size: PacketCount) -> Bool {
-  claim result == any packet, flag in flags { flag and packet / block_size == block }
+fn any_in_block(states: [State], block: Size, block_size: PacketCount, sought: State) -> Bool {
+  claim result == any packet, state in states { state == sought and packet / block_size == block }
 
   start = block * block_size
-  end = min(start + block_size, flags.size)  // The last block may be short.
-  flags[start..end].has(true)
+  end = min(start + block_size, states.size)  // The last block may be short.
+  states[start..end].has(sought)
 }
 
-fn mark_needs(edit flags: [Bool], observation: Observation) {
-  claim every at in 0..flags.size { flags[at] == ((old flags)[at] or needs(observation, at)) }
-
-  mark(edit flags, observation.packets)
-  for calibration in observation.calibrations { mark(edit flags, calibration.packets) }
-}
-
-fn mark(edit flags: [Bool], span: Span) {
-  claim every at in 0..flags.size {
-    flags[at] == ((old flags)[at] or span.start <= at < span.end)
+fn mark_needs(edit states: [State], observation: Observation) {
+  claim every at in 0..states.size {
+    states[at] == if needs(observation, at) { State.awaited } else { (old states)[at] }
   }
 
-  for at in span.start..span.end { flags[at] = true }
+  mark(edit states, observation.packets, :awaited)
+  for calibration in observation.calibrations { mark(edit states, calibration.packets, :awaited) }
+}
+
+fn mark(edit states: [State], span: Span, state: State) {
+  claim every at in 0..states.size {
+    states[at] == if span.start <= at < span.end { state } else { (old states)[at] }
+  }
+
+  for at in span.start..span.end { states[at] = state }
 }
 
 pub fn Inventory.mark_archived(edit self, packet: Size) {
   claim @block_size == old @block_size
-  claim @is_missing == (old @is_missing).with_item_at(packet, false)
+  claim @states == (old @states).with_item_at(packet, :archived)
 
-  @is_missing[packet] = false
+  @states[packet] = :archived
 }
 
 pub fn Inventory.mark_all_archived(edit self, archived: [Span]) {
-  claim @block_size == old @block_size and @is_missing.size == (old @is_missing).size
-  claim every packet, was_missing in old @is_missing {
-    @is_missing[packet] == (was_missing and not covers(archived, packet))
+  claim @block_size == old @block_size and @states.size == (old @states).size
+  claim every packet, earlier in old @states {
+    @states[packet] == if covers(archived, packet) { State.archived } else { earlier }
   }
 
-  for span in archived {
-    for packet in span.start..span.end { @is_missing[packet] = false }
-  }
+  for span in archived { mark(edit @states, span, :archived) }
 }
 
 // Returns the runs of missing packets in `span`, in order.
 pub fn Inventory.gaps(self, span: Span) -> List<Span> {
-  claim result.is_empty() == every packet in span.start..span.end { not @is_missing[packet] }
+  claim result.is_empty() == every packet in span.start..span.end { not @states[packet].is_missing }
   claim every packet: Int {
-    covers(result, packet) == (span.has(packet) and @is_missing.get(packet) == true)
+    covers(result, packet) == (span.has(packet) and is_missing(self, packet))
   }
 
   var gaps = List<Span>()
   for packet in span.start..span.end {
-    if @is_missing[packet] { spans.append(edit gaps, Span(packet, packet + 1)) }
+    if @states[packet].is_missing { spans.append(edit gaps, Span(packet, packet + 1)) }
   }
 
   gaps
@@ -113,14 +121,16 @@ pub fn Inventory.gaps(self, span: Span) -> List<Span> {
 pub fn Inventory.erasable_blocks(self) -> List<Int> {
   claim every block: Int {
     result.has(block)
-      == (@holds_wanted.get(block) == true and not any packet, is_missing in @is_missing {
-        is_missing and packet / @block_size == block
+      == (@holds_wanted.get(block) == true and not any packet, state in @states {
+        state is :awaited and packet / @block_size == block
       })
   }
 
   var blocks = List<Int>()
   for block, holds_wanted in @holds_wanted {
-    if holds_wanted and not any_in_block(@is_missing, block, @block_size) { blocks.push(block) }
+    if holds_wanted and not any_in_block(@states, block, @block_size, :awaited) {
+      blocks.push(block)
+    }
   }
 
   blocks

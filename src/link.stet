@@ -28,7 +28,7 @@ pub fn Space.new(mission: Mission) -> Space {
 // Returns the link and the spacecraft as the earlier runs left them. Commands that are still on
 // their way are delivered at once, since only their order and their slots decide what's heard, and
 // when.
-pub fn Space.resumed(mission: Mission, past: History, is_missing: fn(u32) -> Bool) -> Space {
+pub fn Space.resumed(mission: Mission, past: History, is_awaited: fn(u32) -> Bool) -> Space {
   var space = Space(mission), index = 0, unheard = List<Int>()
   for entry in past.entries {
     match entry.event {
@@ -57,7 +57,7 @@ pub fn Space.resumed(mission: Mission, past: History, is_missing: fn(u32) -> Boo
   // Those aren't heard twice, unless the plan has come to want them before their own answer is due.
   space.downlink.retain(transmission => {
     transmission.sent + mission.light_time > past.last_answer
-      or intact_packet(transmission.frame) is some(packet) and is_missing(packet.number)
+      or intact_packet(transmission.frame) is some(packet) and is_awaited(packet.number)
   })
 
   space

@@ -1,6 +1,6 @@
 // Chooses what to ask for in a listening period. It takes it that whatever is in flight will
 // arrive, and leaves any losses to the plans for later periods.
-import ./inventory { Inventory, is_wanted, needs }
+import ./inventory { Inventory, is_missing, is_wanted, needs }
 import ./ledger { Ledger, can_book, is_in_flight }
 import ./mission { Mission, Observation, Period, Seconds }
 import ./selection { Budget, Selection, Turn, includes, was_offered_room, was_turned_down }
@@ -39,7 +39,7 @@ pub fn plan(
       and every packet: Int {
         covers(gaps, packet)
           == (is_wanted(mission, packet)
-            and inventory.is_missing.get(packet) == true
+            and is_missing(inventory, packet)
             and not is_in_flight(ledger, packet, now))
       }
   }
@@ -77,7 +77,7 @@ spec fn finishes(
   now: Int,
 ) -> Bool {
   every packet: Int {
-    if needs(observation, packet) and inventory.is_missing.get(packet) == true {
+    if needs(observation, packet) and is_missing(inventory, packet) {
       is_in_flight(ledger, packet, now) or covers(ranges, packet)
     }
   }
@@ -181,7 +181,7 @@ fn open_gaps(mission: Mission, inventory: Inventory, in_flight: [Span]) -> List<
   claim every packet: Int {
     covers(result, packet)
       == (is_wanted(mission, packet)
-        and inventory.is_missing.get(packet) == true
+        and is_missing(inventory, packet)
         and not covers(in_flight, packet))
   }
 

@@ -32,7 +32,7 @@ data TimeIsUp {}
 
 pub fn Playback.run(self) {
   period_count = @mission.periods.size
-  space = Space.resumed(@mission, @past, number => Ground.is_missing(number))
+  space = Space.resumed(@mission, @past, number => Ground.is_awaited(number))
   with MissionClock = Alarms(period_count + 1, @past.time()), Link = take space {
     _ = tasks.all(
       () => {
@@ -152,7 +152,7 @@ fn Playback.end_period(self, index: Size) {
 
 spec fn has_arrived(packet: Packet) -> Bool {
   (any link.receive returned some(frame) { intact_packet(frame) == packet })
-    and Ground.is_missing(packet.number) returned true
+    and Ground.is_awaited(packet.number) returned true
 }
 
 spec fn lists(entry: Entry, batch: [Packet]) -> Bool {
@@ -163,7 +163,7 @@ spec fn lists(entry: Entry, batch: [Packet]) -> Bool {
 
 // Answers that are due in the same second come in together, and the first is credited with it all.
 fn Playback.archive_arrivals(self, index: Size, answer_count: Size) {
-  // Only what arrived intact, and was still missing, is stored.
+  // Only what arrived intact, and was still awaited, is stored.
   claim before Archive.store(archive, stored) {
     identical(archive, @archive) and every packet in stored { has_arrived(packet) }
   }
@@ -184,7 +184,7 @@ fn Playback.archive_arrivals(self, index: Size, answer_count: Size) {
   var batch = List<Packet>(), damaged = 0, unneeded = 0
   while link.receive() is some(frame) {
     match intact_packet(frame) {
-      some(packet) if Ground.is_missing(packet.number) => batch.push(packet)
+      some(packet) if Ground.is_awaited(packet.number) => batch.push(packet)
       some(_) => unneeded += 1
       none => damaged += 1
     }
