@@ -5,7 +5,7 @@ import ./inventory { Inventory, is_missing }
 import ./mission { Mission, Observation }
 import ./spans { Span }
 
-pub type Status = complete | partial | unretrieved
+pub type Status = complete | partial | unretrieved | discarded
 
 pub data Gap { first: Int, last: Int }
 
@@ -35,10 +35,17 @@ spec fn is_complete(observation: Observation, inventory: Inventory) -> Bool {
     and every calibration in observation.calibrations { has_all(inventory, calibration.packets) }
 }
 
-fn status_of(observation: Observation, inventory: Inventory) -> Status {
-  claim (result is :complete) == is_complete(observation, inventory)
-  claim (result is :unretrieved) == has_none(inventory, observation.packets)
+spec fn is_status_of(status: Status, observation: Observation, inventory: Inventory) -> Bool {
+  if observation.is_discarded { return status is :discarded }
+  status is not :discarded
+    and (status is :complete) == is_complete(observation, inventory)
+    and (status is :unretrieved) == has_none(inventory, observation.packets)
+}
 
+fn status_of(observation: Observation, inventory: Inventory) -> Status {
+  claim is_status_of(result, observation, inventory)
+
+  if observation.is_discarded { return :discarded }
   states = inventory.states[observation.packets.start..observation.packets.end]
   missing = states.count(state => state.is_missing)
   if missing == states.size { return :unretrieved }
@@ -49,8 +56,7 @@ fn status_of(observation: Observation, inventory: Inventory) -> Status {
 
 fn entry_for(observation: Observation, inventory: Inventory) -> Entry {
   claim result.name == observation.name
-  claim (result.status is :complete) == is_complete(observation, inventory)
-  claim (result.status is :unretrieved) == has_none(inventory, observation.packets)
+  claim is_status_of(result.status, observation, inventory)
 
   gaps = inventory.gaps(observation.packets)
   Entry {
@@ -69,15 +75,14 @@ pub fn Catalog.new(mission: Mission, inventory: Inventory) -> Catalog {
   claim result.observations.size == mission.observations.size
   claim every at, observation in mission.observations {
     entry = result.observations[at]
-    entry.name == observation.name
-      and (entry.status is :complete) == is_complete(observation, inventory)
-      and (entry.status is :unretrieved) == has_none(inventory, observation.packets)
+    entry.name == observation.name and is_status_of(entry.status, observation, inventory)
   }
 
   claim result.calibrations.size == mission.calibrations.size
   claim every at, calibration in mission.calibrations {
     entry = result.calibrations[at]
     entry.name == calibration.name
+      and entry.status is not :discarded
       and (entry.status is :complete) == has_all(inventory, calibration.packets)
       and (entry.status is :unretrieved) == has_none(inventory, calibration.packets)
   }
@@ -98,15 +103,19 @@ pub fn Catalog.new(mission: Mission, inventory: Inventory) -> Catalog {
   }
 }
 
-// Lists the observations for people to read, with the complete ones first.
+// Lists the observations for people to read, with the complete ones first and discarded ones last.
 pub fn Catalog.summary(self) -> Text {
   claim before unicode.format_table(cells, _) { cells.size > 0 and cells[1..] == @rows() }
   claim last unicode.format_table returned table and result.starts_with(table)
 
   heading: List<Text> = ["OBSERVATION", "STATUS", "PACKETS", "LACKS CALIBRATION"]
   rows = [heading] + @rows()
-  totals =
-    Status.all.map(status => "{@observations.count(entry => entry.status == status)} {status.name}")
+  var totals = List<Text>()
+  for status in Status.all {
+    count = @observations.count(entry => entry.status == status)
+    if count > 0 or status is not :discarded { totals.push("{count} {status.name}") }
+  }
+
   "{unicode.format_table(rows, [:left, :left, :right, :left])}\n{totals.join(", ")}\n"
 }
 

@@ -1,5 +1,5 @@
 import ./mission { Calibration }
-import ./samples { mission_with, observation }
+import ./samples { discarded, mission_with, observation }
 
 fn sample() -> Catalog {
   dark = Calibration { name: "dark", packets: Span(0, 2) }
@@ -35,4 +35,30 @@ test "the catalog says which packets are missing, of calibrations too" {
     == [Gap { first: 20, last: 20 }, Gap { first: 22, last: 23 }]
   expect catalog.calibrations.map(entry => entry.status) == [:complete, :partial]
   expect catalog.calibrations[1].missing == [Gap { first: 3, last: 3 }]
+}
+
+test "discarded observations come last, in the file's order, and say what's archived and lacking" {
+  dark = Calibration { name: "dark", packets: Span(0, 2) }
+  mission = mission_with([
+    discarded(observation("unheard", Span(10, 13), calibrations: [dark])),
+    discarded(observation("whole", Span(40, 42), 9)),
+    discarded(observation("holes", Span(20, 25))),
+    observation("kept", Span(22, 24)),
+  ])
+
+  var inventory = Inventory(mission)
+  for packet in [21, 24, 40, 41] { inventory.mark_archived(packet) }
+  catalog = Catalog(mission, inventory)
+  expect catalog.observations[2].missing
+    == [Gap { first: 20, last: 20 }, Gap { first: 22, last: 23 }]
+  expect catalog.summary() == """
+    OBSERVATION  STATUS       PACKETS  LACKS CALIBRATION
+    kept         unretrieved      0/2
+    unheard      discarded        0/3  dark
+    whole        discarded        2/2
+    holes        discarded        2/5
+
+    0 complete, 0 partial, 1 unretrieved, 3 discarded
+
+    """
 }

@@ -1,7 +1,7 @@
 // What the ground knows, which the periods' tasks share.
 import ./catalog { Catalog }
 import ./history { History, was_archived }
-import ./inventory { Inventory, State, flags_wanted_blocks, is_wanted, needs }
+import ./inventory { Inventory, State, flags_wanted_blocks, is_listed, is_wanted, needs }
 import ./ledger { Ledger, Request, is_in_time }
 import ./mission { Mission, Seconds }
 import ./packets { Packet }
@@ -27,6 +27,11 @@ pub type Records {
       (state is :awaited)
         == (is_wanted(@mission, number) and not is_stored(number, @earlier, @archived))
     }
+
+  // A listed one is missing until then, even if it's discarded.
+  claim every number, state in @inventory.states {
+    state.is_missing == (is_listed(@mission, number) and not is_stored(number, @earlier, @archived))
+  }
 
 spec fn is_stored(number: Int, earlier: [Span], archived: [Packet]) -> Bool {
   covers(earlier, number) or any packet in archived { packet.number == number }

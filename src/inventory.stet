@@ -1,10 +1,12 @@
-// Keeps track of the wanted packets that aren't in the archive yet, and so of which blocks of the
+// Keeps track of the listed packets that aren't in the archive yet, and so of which blocks of the
 // recorder may be erased.
 import ./mission { Mission, Observation, PacketCount }
 import ./spans { Span, covers }
 
+// A listed packet that isn't archived is awaited, unless only discarded observations list it.
 pub table State | is_missing: Bool {
   unlisted      | false
+  discarded     | true
   awaited       | true
   archived      | false
 }
@@ -19,12 +21,13 @@ pub spec fn is_missing(inventory: Inventory, packet: Int) -> Bool {
   inventory.states.get(packet) is some(state) and state.is_missing
 }
 
-// Is the packet part of the observation, or of its calibration?
+// An observation needs its own packets and its calibration's, unless it's discarded.
 pub spec fn needs(observation: Observation, packet: Int) -> Bool {
-  observation.packets.start <= packet < observation.packets.end
-    or any calibration in observation.calibrations {
-      calibration.packets.start <= packet < calibration.packets.end
-    }
+  not observation.is_discarded
+    and (observation.packets.start <= packet < observation.packets.end
+      or any calibration in observation.calibrations {
+        calibration.packets.start <= packet < calibration.packets.end
+      })
 }
 
 pub spec fn is_wanted(mission: Mission, packet: Int) -> Bool {
@@ -32,6 +35,16 @@ pub spec fn is_wanted(mission: Mission, packet: Int) -> Bool {
     or any calibration in mission.calibrations {
       calibration.packets.start <= packet < calibration.packets.end
     }
+}
+
+pub spec fn is_in_discarded(mission: Mission, packet: Int) -> Bool {
+  any observation in mission.observations {
+    observation.is_discarded and observation.packets.start <= packet < observation.packets.end
+  }
+}
+
+pub spec fn is_listed(mission: Mission, packet: Int) -> Bool {
+  is_wanted(mission, packet) or is_in_discarded(mission, packet)
 }
 
 pub spec fn flags_wanted_blocks(flags: [Bool], mission: Mission) -> Bool {
@@ -47,9 +60,15 @@ pub fn Inventory.new(mission: Mission) -> Inventory {
   claim result.states.size == mission.recorder.packets
   claim result.block_size == mission.recorder.packets_per_block
   claim every packet, state in result.states { (state is :awaited) == is_wanted(mission, packet) }
+  claim every packet, state in result.states { state.is_missing == is_listed(mission, packet) }
   claim flags_wanted_blocks(result.holds_wanted, mission)
 
   var states = List.filled(mission.recorder.packets, State.unlisted)
+  for observation in mission.observations {
+    if observation.is_discarded { mark(edit states, observation.packets, :discarded) }
+  }
+
+  // These come second, since a discarded observation may share packets with them.
   for observation in mission.observations { mark_needs(edit states, observation) }
   for calibration in mission.calibrations { mark(edit states, calibration.packets, :awaited) }
 
@@ -73,6 +92,7 @@ fn mark_needs(edit states: [State], observation: Observation) {
     states[at] == if needs(observation, at) { State.awaited } else { (old states)[at] }
   }
 
+  if observation.is_discarded { return }
   mark(edit states, observation.packets, :awaited)
   for calibration in observation.calibrations { mark(edit states, calibration.packets, :awaited) }
 }

@@ -16,7 +16,13 @@ pub data Recorder {
 
 pub data Calibration { name: Text, packets: Span }
 
-pub data Observation { name: Text, packets: Span, priority: i32, calibrations: List<Calibration> }
+pub data Observation {
+  name: Text,
+  packets: Span,
+  priority: i32,
+  calibrations: List<Calibration>,
+  is_discarded: Bool = false,
+}
 
 // A time when the ground listens. It's divided evenly into `capacity` slots of one packet each,
 // which at most `commands` requests may fill.

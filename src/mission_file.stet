@@ -30,7 +30,8 @@ pub Time is FromText {
   }
 }
 
-data CalibrationEntry { name: Name, first: u32, last: u32 }
+// `discard` is read only to refuse it by name, which isn't done for an unknown field.
+data CalibrationEntry { name: Name, first: u32, last: u32, discard: json.RawJson? }
 
 data ObservationEntry {
   name: Name,
@@ -38,6 +39,7 @@ data ObservationEntry {
   last: u32,
   priority: i32 = 0,
   calibrations: List<Name> = [],
+  discard: Bool = false,
 }
 
 data PeriodEntry { start: Time, end: Time, capacity: PacketCount, commands: u32 }
@@ -59,6 +61,10 @@ pub fn parse(source: [u8]) -> Mission {
 
   var calibrations = Map<Text, Calibration>()
   for entry in file.calibrations {
+    if entry.discard is not none {
+      fail InvalidMission { reason: "{entry.name}: a calibration can't have \"discard\"" }
+    }
+
     packets = recorded_span(file.recorder, entry.name, entry.first, entry.last)
     calibrations[entry.name] = Calibration { name: entry.name, packets }
   }
@@ -109,7 +115,13 @@ fn read_observation(
   }
 
   packets = recorded_span(recorder, entry.name, entry.first, entry.last)
-  Observation { name: entry.name, packets, priority: entry.priority, calibrations }
+  Observation {
+    name: entry.name,
+    packets,
+    priority: entry.priority,
+    calibrations,
+    is_discarded: entry.discard,
+  }
 }
 
 fn read_periods(entries: [PeriodEntry], light_time: Seconds) -> List<Period> {

@@ -56,6 +56,20 @@ test "a value that's out of range is refused by its path" {
   expect refusal("4h30m", each("-1h", "1.5s", "soon")).contains("must be a time in whole seconds")
 }
 
+test "only an observation has `discard`, which is true or false" {
+  for flag in [true, false] {
+    marked = sample.replace("99", `99, "discard": ` + "{flag}")
+    expect parse(marked).observations[0].is_discarded == flag
+  }
+
+  for value in [`"yes"`, `"true"`, "1", "0", "null", "[]"] {
+    expect refusal("99", `99, "discard": ` + value).contains("observations[0].discard")
+  }
+
+  expect refusal(`"last": 4`, `"last": 4, "discard": ` + each("true", "false", "null"))
+    == `dark: a calibration can't have "discard"`
+}
+
 test "a damaged file is read or refused, without a panic" (position: u16, new_byte: u8?) {
   var source = copy sample.bytes
   index = Int(position) % source.size

@@ -62,7 +62,7 @@ pub fn plan(
   var selection = first.selection
   selection.add_what_fits_of(ranked, open)
 
-  // Only a calibration that no observation uses can add anything here.
+  // Only a calibration that no observation needs can add anything here.
   selection.add_what_fits_of(mission.calibrations.map(calibration => [calibration.packets]), open)
 
   selection.ranges
@@ -170,6 +170,7 @@ fn need_of(observation: Observation, open: [Span]) -> Need {
 fn turn_of(observation: Observation) -> Turn {
   claim every packet: Int { covers(result, packet) == needs(observation, packet) }
 
+  if observation.is_discarded { return [] }
   observation.calibrations.map(calibration => calibration.packets) + [observation.packets]
 }
 

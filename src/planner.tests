@@ -1,5 +1,5 @@
 import ./mission { Calibration }
-import ./samples { mission_with, observation, period }
+import ./samples { discarded, mission_with, observation, period }
 
 const dark = Calibration { name: "dark", packets: Span(90, 95) }
 
@@ -50,6 +50,28 @@ test "a tie in priority goes to the smaller observation, and then to the one lis
 test "a calibration that nothing uses gets what's left" {
   mission = mission_with([observation("a", Span(0, 8))], [period(1000, 10, 2)])
   expect first_plan(Mission { ..mission, calibrations: [dark] }) == [Span(0, 8), Span(90, 92)]
+}
+
+test "a discarded observation gets nothing, and its calibration gets only what's left" {
+  (capacity, end) = each((10, 92), (95, 95))
+  observations = [
+    discarded(observation("bad", Span(20, 22), 9, [dark])),
+    observation("a", Span(0, 8)),
+  ]
+  expect first_plan(mission_with(observations, [period(1000, capacity, 3)]))
+    == [Span(0, 8), Span(90, end)]
+}
+
+test "a discarded observation's packets are asked for if they're shared, or as a bridge" {
+  observations = [
+    observation("a", Span(5, 12)),
+    discarded(observation("bad", Span(0, 30), 9)),
+    observation("b", Span(20, 22)),
+  ]
+
+  expect first_plan(mission_with(observations, [period(1000, 95, 2)]))
+    == [Span(5, 12), Span(20, 22)]
+  expect first_plan(mission_with(observations, [period(1000, 95, 1)])) == [Span(5, 22)]
 }
 
 test "a packet is left alone while it's in flight, and asked for again if it never came" {

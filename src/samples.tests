@@ -11,6 +11,8 @@ pub fn observation(
   Observation { name, packets, priority, calibrations }
 }
 
+pub fn discarded(one: Observation) -> Observation { Observation { ..one, is_discarded: true } }
+
 // Returns a period that lasts 100 seconds.
 pub fn period(start: Seconds, capacity: PacketCount, commands: u32) -> Period {
   Period { start, end: start + 100, capacity, commands }
