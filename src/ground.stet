@@ -1,7 +1,9 @@
 // What the ground knows, which the periods' tasks share.
 import ./catalog { Catalog }
 import ./history { History, was_archived }
-import ./inventory { Inventory, State, flags_wanted_blocks, is_listed, is_wanted, needs }
+import ./inventory {
+  Inventory, State, flags_listed_blocks, is_in_discarded, is_listed, is_wanted, needs,
+}
 import ./ledger { Ledger, Request, is_in_time }
 import ./mission { Mission, Seconds }
 import ./packets { Packet }
@@ -17,7 +19,7 @@ pub type Records {
   archived: ProofOnly<List<Packet>> = proof_only([]),  // Every batch that this run has stored.
 }
   claim @ledger.light_time == @mission.light_time and @ledger.periods == @mission.periods
-  claim flags_wanted_blocks(@inventory.holds_wanted, @mission)
+  claim flags_listed_blocks(@inventory.holds_listed, @mission)
   claim are_apart(@last_order)
 
   // A wanted packet is awaited until it's been stored.
@@ -120,25 +122,25 @@ fn Records.mark_archived(edit self, batch: [Packet]) {
 fn Records.erasable_blocks(self) -> List<Int> {
   claim result == @inventory.erasable_blocks()
 
-  // Erasing these blocks loses nothing that the mission lists.
+  // Erasing these blocks loses nothing that the mission wants.
   claim every number in 0..@mission.recorder.packets {
     if is_wanted(@mission, number) and result.has(number / @mission.recorder.packets_per_block) {
       is_stored(number, @earlier, @archived)
     }
   }
 
-  // No block is erased unread.
+  // No block is erased unread, unless it holds part of a discarded observation.
   claim every block in result {
     any number in 0..@mission.recorder.packets {
-      is_stored(number, @earlier, @archived)
+      (is_stored(number, @earlier, @archived) or is_in_discarded(@mission, number))
         and number / @mission.recorder.packets_per_block == block
     }
   }
 
-  // A wanted packet's block is kept only while some wanted packet in it hasn't been stored.
+  // A listed packet's block is kept only while some wanted packet in it hasn't been stored.
   claim every number in 0..@mission.recorder.packets {
     block = number / @mission.recorder.packets_per_block
-    if is_wanted(@mission, number) and not result.has(block) {
+    if is_listed(@mission, number) and not result.has(block) {
       any other in 0..@mission.recorder.packets {
         other / @mission.recorder.packets_per_block == block
           and is_wanted(@mission, other)

@@ -117,7 +117,7 @@ pub fn History.check_plan(self, mission: Mission, until: Seconds?) {
   claim if succeeds and until is some(time) { time >= @time() }
 
   // Nobody is left waiting for a packet that may have been erased.
-  claim if succeeds { lists_only_retrievable(self, mission) }
+  claim if succeeds { wants_only_retrievable(self, mission) }
 
   terms = @terms else fail nothing_to_resume
   var changed = List<Text>()
@@ -149,9 +149,10 @@ spec fn keeps_begun(periods: [Period], others: [Period], start: Int) -> Bool {
   }
 }
 
-spec fn lists_only_retrievable(past: History, mission: Mission) -> Bool {
-  (every one in mission.observations { is_retrievable(past, mission.recorder, one.packets) })
-    and every one in mission.calibrations { is_retrievable(past, mission.recorder, one.packets) }
+spec fn wants_only_retrievable(past: History, mission: Mission) -> Bool {
+  (every one in mission.observations {
+    one.is_discarded or is_retrievable(past, mission.recorder, one.packets)
+  }) and every one in mission.calibrations { is_retrievable(past, mission.recorder, one.packets) }
 }
 
 spec fn is_retrievable(past: History, recorder: Recorder, packets: Span) -> Bool {
@@ -178,11 +179,14 @@ fn first_rewritten(earlier: [Period], mission: Mission, time: Seconds) -> Int? {
 
 // It names all that has to be trimmed, so that one edit will do.
 fn History.check_listed(self, mission: Mission) {
-  claim if succeeds { lists_only_retrievable(self, mission) }
+  claim if succeeds { wants_only_retrievable(self, mission) }
 
   given_up = @given_up(mission.recorder)
   var reasons = List<Text>()
-  for one in mission.observations { note_lost(edit reasons, one.name, one.packets, given_up) }
+  for one in mission.observations {
+    if not one.is_discarded { note_lost(edit reasons, one.name, one.packets, given_up) }
+  }
+
   for one in mission.calibrations { note_lost(edit reasons, one.name, one.packets, given_up) }
   if not reasons.is_empty() { fail CannotResume { reason: reasons.join("; ") } }
 }

@@ -1,5 +1,5 @@
 import ./mission { Calibration, Simulation }
-import ./samples { mission_with, observation, period }
+import ./samples { discarded, mission_with, observation, period }
 
 // Their requests leave at 0, 1100 and 4000.
 const periods: List<Period> = [period(1000, 10, 2), period(2100, 10, 2), period(5000, 10, 2)]
@@ -73,6 +73,18 @@ test "a packet that was erased unarchived can't be listed" {
 
   trimmed = [Span(5, 10), Span(12, 15), Span(20, 92)].map(span => observation("{span}", span))
   expect refusal(mission_with(trimmed, periods)) == ""
+}
+
+test "a discarded observation may list what was erased, which doesn't let any other do so" {
+  wide = discarded(observation("wide", Span(5, 25)))
+  expect refusal(mission_with([wide], periods)) == ""
+
+  calibrated = discarded(observation("raw", Span(5, 25), 0, [
+    Calibration { name: "dark", packets: Span(10, 13) },
+  ]))
+  expect refusal(mission_with([calibrated, observation("spot", Span(14, 17))], periods))
+    == "spot: packets 15-16 aren't archived, and were ordered erased;"
+      + " dark: packets 10-11 aren't archived, and were ordered erased"
 }
 
 test "a playback can't be paused in its past" {

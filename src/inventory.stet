@@ -13,7 +13,7 @@ pub table State | is_missing: Bool {
 
 pub type Inventory {
   pub readonly states: List<State>,       // One for each packet.
-  pub readonly holds_wanted: List<Bool>,  // One for each block.
+  pub readonly holds_listed: List<Bool>,  // One for each block.
   pub readonly block_size: PacketCount,
 }
 
@@ -47,11 +47,11 @@ pub spec fn is_listed(mission: Mission, packet: Int) -> Bool {
   is_wanted(mission, packet) or is_in_discarded(mission, packet)
 }
 
-pub spec fn flags_wanted_blocks(flags: [Bool], mission: Mission) -> Bool {
+pub spec fn flags_listed_blocks(flags: [Bool], mission: Mission) -> Bool {
   flags.size == mission.recorder.packets.ceil_div(mission.recorder.packets_per_block)
     and every block, flag in flags {
       flag == any packet in 0..mission.recorder.packets {
-        is_wanted(mission, packet) and packet / mission.recorder.packets_per_block == block
+        is_listed(mission, packet) and packet / mission.recorder.packets_per_block == block
       }
     }
 }
@@ -61,7 +61,7 @@ pub fn Inventory.new(mission: Mission) -> Inventory {
   claim result.block_size == mission.recorder.packets_per_block
   claim every packet, state in result.states { (state is :awaited) == is_wanted(mission, packet) }
   claim every packet, state in result.states { state.is_missing == is_listed(mission, packet) }
-  claim flags_wanted_blocks(result.holds_wanted, mission)
+  claim flags_listed_blocks(result.holds_listed, mission)
 
   var states = List.filled(mission.recorder.packets, State.unlisted)
   for observation in mission.observations {
@@ -74,9 +74,12 @@ pub fn Inventory.new(mission: Mission) -> Inventory {
 
   block_size = mission.recorder.packets_per_block
   block_count = states.size.ceil_div(block_size)
-  holds_wanted =
-    List.filled_by(block_count, block => any_in_block(states, block, block_size, :awaited))
-  Inventory { states, holds_wanted, block_size }
+  holds_listed = List.filled_by(block_count, block => {
+    any_in_block(states, block, block_size, :awaited)
+      or any_in_block(states, block, block_size, :discarded)
+  })
+
+  Inventory { states, holds_listed, block_size }
 }
 
 fn any_in_block(states: [State], block: Size, block_size: PacketCount, sought: State) -> Bool {
@@ -136,19 +139,19 @@ pub fn Inventory.gaps(self, span: Span) -> List<Span> {
   gaps
 }
 
-// Returns every block that holds wanted packets and lacks none, even if it's already been erased.
-// One with nothing wanted is kept, since it may hold an observation that was left out by mistake.
+// Returns every block that holds listed packets and awaits none, even if it's already been erased.
+// One with nothing listed is kept, since it may hold an observation that was left out by mistake.
 pub fn Inventory.erasable_blocks(self) -> List<Int> {
   claim every block: Int {
     result.has(block)
-      == (@holds_wanted.get(block) == true and not any packet, state in @states {
+      == (@holds_listed.get(block) == true and not any packet, state in @states {
         state is :awaited and packet / @block_size == block
       })
   }
 
   var blocks = List<Int>()
-  for block, holds_wanted in @holds_wanted {
-    if holds_wanted and not any_in_block(@states, block, @block_size, :awaited) {
+  for block, holds_listed in @holds_listed {
+    if holds_listed and not any_in_block(@states, block, @block_size, :awaited) {
       blocks.push(block)
     }
   }

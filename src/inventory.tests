@@ -1,5 +1,5 @@
 import ./mission { Calibration }
-import ./samples { mission_with, observation }
+import ./samples { discarded, mission_with, observation }
 
 fn sample() -> Inventory {
   dark = Calibration { name: "dark", packets: Span(94, 95) }
@@ -16,6 +16,20 @@ test "a block is kept if one packet is missing, or if none is wanted" {
   inventory.mark_archived(29)
   inventory.mark_archived(94)
   expect inventory.erasable_blocks() == [1, 2, 9]
+}
+
+test "a discarded observation's blocks wait only for what others want in them" {
+  dark = Calibration { name: "dark", packets: Span(45, 46) }
+  var inventory = Inventory(mission_with([
+    observation("inside", Span(25, 26)),
+    discarded(observation("bad", Span(15, 52), calibrations: [dark])),
+    observation("beside", Span(10, 11)),
+  ]))
+
+  expect inventory.erasable_blocks() == [3, 5]
+
+  for packet in [10, 25, 45] { inventory.mark_archived(packet) }
+  expect inventory.erasable_blocks() == [1, 2, 3, 4, 5]
 }
 
 test "gaps are the runs of wanted packets that aren't archived" {

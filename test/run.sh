@@ -24,6 +24,12 @@ grep -v closest-mosaic "$mission" > forgetful.json
 grep -q 'period 1  ordered erasure of blocks 10$' forgetful.out
 grep -q 'period 6  ordered erasure of blocks 0-7,10-14,29-30$' forgetful.out
 
+# One that's discarded frees blocks 16 to 27 at the first order, when only 9 is archived.
+sed 's/"plasma-survey"/&, "discard": true/' "$mission" > spoiled.json
+"$PROGRAM" spoiled.json spoiled --timeline > spoiled.out
+grep -q 'period 1  ordered erasure of blocks 9,16-27$' spoiled.out
+grep -q '^plasma-survey  *discarded  *0/1600$' spoiled.out
+
 # An archive is never overwritten.
 expect_exit 2 "$PROGRAM" "$mission" fast
 cmp fast/packets.bin paced/packets.bin
