@@ -22,23 +22,35 @@ fn numbers(runs: Str) -> List<Int> {
   all
 }
 
-pub fn wanted_packets(mission: Mission) -> List<Int> {
-  listed =
-    mission.observations.map(one => one.packets) + mission.calibrations.map(one => one.packets)
+fn kept_observations(mission: Mission) -> List<Observation> {
+  mission.observations.filter(one => not one.is_discarded)
+}
+
+fn packets_of(mission: Mission, listed: [Span]) -> List<Int> {
   List
     .filled_by(mission.recorder.packets, packet => Int(packet))
     .filter(packet => listed.any(span => span.start <= packet < span.end))
+}
+
+pub fn wanted_packets(mission: Mission) -> List<Int> {
+  kept = kept_observations(mission).map(one => one.packets)
+  packets_of(mission, kept + mission.calibrations.map(one => one.packets))
+}
+
+pub fn discarded_packets(mission: Mission) -> List<Int> {
+  packets_of(mission, mission.observations.filter(one => one.is_discarded).map(one => one.packets))
 }
 
 pub fn blocks_of(mission: Mission, packets: [Int]) -> Set<Int> {
   Set.of(packets.map(packet => packet / mission.recorder.packets_per_block))
 }
 
-// Returns the blocks that have a wanted packet that's archived, and none that isn't.
+// Returns the blocks with a packet that's discarded, or wanted and archived, that await no other.
 fn safe_blocks(mission: Mission, archived: [Int]) -> List<Int> {
   kept = wanted_packets(mission).filter(packet => archived.has(packet))
   awaited = wanted_packets(mission).filter(packet => not archived.has(packet))
-  blocks_of(mission, kept).difference(blocks_of(mission, awaited)).keys().sorted()
+  settled = blocks_of(mission, kept + discarded_packets(mission))
+  settled.difference(blocks_of(mission, awaited)).keys().sorted()
 }
 
 pub data Findings {
@@ -100,6 +112,10 @@ fn check_request(mission: Mission, earlier: [Asked], request: Asked, now: Int) {
   expect not earlier.any(
     other => other.due > now and other.packets.any(packet => request.packets.has(packet))
   )
+
+  // Rule 9. A packet that isn't wanted is asked for only between two that are.
+  wanted = wanted_packets(mission)
+  expect wanted.has(request.packets[0]) and wanted.has(request.packets[request.packets.size - 1])
 
   same_period = earlier.filter(other => other.period == request.period) + [request]
   expect same_period.size <= period.commands
@@ -183,9 +199,8 @@ fn Room.holds(self, packets: [Int]) -> Bool {
 // can't, and then of each calibration.
 fn turns(mission: Mission, open: Set<Int>, pooled: Room) -> List<List<Int>> {
   var finishable = List<List<Int>>(), others = List<List<Int>>()
-  for observation in mission.observations.sorted_by(
-    one => (-Int(one.priority), needed_by(one, open).size)
-  ) {
+  for observation in kept_observations(mission)
+      .sorted_by(one => (-Int(one.priority), needed_by(one, open).size)) {
     needed = needed_by(observation, open)
     if pooled.holds(finishable.flat_map(packets => packets) + needed) {
       finishable.push(needed)

@@ -1,7 +1,9 @@
 // Flies generated missions, and compares the timeline, the archive and the catalog with the rules.
 import random
 import system { FakeDisk, FakeStdout }
-import ./audit { blocks_of, check_choices, check_order_times, check_timeline, wanted_packets }
+import ./audit {
+  blocks_of, check_choices, check_order_times, check_timeline, discarded_packets, wanted_packets,
+}
 import ./catalog { Catalog, Status }
 import ./ground { Records }
 import ./mission { Calibration, Chance, Observation, Period, Recorder, Simulation }
@@ -61,6 +63,13 @@ fn faults(seed: Int, weather: Weather) -> Simulation {
   Simulation { seed, command_loss: chance, packet_loss: chance, packet_damage: chance }
 }
 
+// Marks each observation afresh, as discarded or not.
+fn with_discards(take mission: Mission, seed: Int) -> Mission {
+  var luck = random.stream(seed, 1)
+  for edit one in mission.observations { one.is_discarded = luck.chance(0.4) }
+  mission
+}
+
 fn fly_and_check(mission: Mission) -> audit.Findings {
   playback = Playback {
     mission,
@@ -96,6 +105,9 @@ fn check_catalog(mission: Mission, catalog: Catalog, archived: [Int]) {
 
     entry = catalog.observations[at]
     expect entry.archived == count
+    expect entry.incomplete_calibrations.is_empty() == is_calibrated
+    expect (entry.status is :discarded) == wanted.is_discarded
+    if wanted.is_discarded { continue }
     expect (entry.status is :unretrieved) == (count == 0)
     expect (entry.status is :complete) == (count == wanted.packets.size() and is_calibrated)
   }
@@ -107,7 +119,8 @@ test "every mission keeps the rules" (
   weather: Weather,
   seed: Int,
 ) {
-  mission = mission_with(observations_of(drawn), periods_of(passes))
+  var mission = mission_with(observations_of(drawn), periods_of(passes))
+  if each(false, true) { mission = with_discards(mission, seed) }
   _ = fly_and_check(Mission { ..mission, simulation: faults(seed, weather) })
 }
 
@@ -130,7 +143,8 @@ fn crowded_mission(seed: Int, weather: Weather) -> Mission {
 }
 
 test "a crowded mission keeps the rules" (seed: Int, weather: Weather) {
-  _ = fly_and_check(crowded_mission(seed, weather))
+  mission = crowded_mission(seed, weather)
+  _ = fly_and_check(each(mission, with_discards(mission, seed)))
 }
 
 test "with time to spare, all that's wanted is retrieved and just its blocks are freed" (
@@ -138,10 +152,12 @@ test "with time to spare, all that's wanted is retrieved and just its blocks are
   seed: Int,
 ) {
   passes = List.filled(60, Pass { pause: :tight, capacity: 40, commands: 3 })
-  mission = mission_with(observations_of(drawn), periods_of(passes))
+  var mission = mission_with(observations_of(drawn), periods_of(passes))
+  if each(false, true) { mission = with_discards(mission, seed) }
   findings = fly_and_check(Mission { ..mission, simulation: faults(seed, :noisy) })
   expect findings.archived.sorted() == wanted_packets(mission)
-  expect findings.erased_blocks == blocks_of(mission, wanted_packets(mission))
+  expect findings.erased_blocks
+    == blocks_of(mission, wanted_packets(mission) + discarded_packets(mission))
 }
 
 // Flies a mission in clear weather, and returns which observations it completed.
@@ -311,6 +327,7 @@ test "a playback that's paused at every event, or between them, is the same as a
   if is_brief { mission = with_brief_periods(mission) }
   if is_near { mission.light_time = 0 }
   if has_small_blocks { mission.recorder.packets_per_block = 2 }
+  if each(false, true) { mission = with_discards(mission, seed) }
   unbroken = fly_until(mission, "unbroken", none)
 
   var pieces = ""
@@ -339,7 +356,7 @@ fn replanned(mission: Mission, time: Seconds, draft: Mission) -> Mission {
 }
 
 fn trimmed(take mission: Mission, findings: audit.Findings) -> Mission {
-  mission.observations.retain(one => not is_given_up(one.packets, findings))
+  mission.observations.retain(one => one.is_discarded or not is_given_up(one.packets, findings))
   mission.calibrations.retain(one => not is_given_up(one.packets, findings))
   for edit listed in mission.observations {
     listed.calibrations.retain(one => not is_given_up(one.packets, findings))
@@ -348,6 +365,8 @@ fn trimmed(take mission: Mission, findings: audit.Findings) -> Mission {
   mission
 }
 
+type Edits = new_observations | new_discards | both
+
 test "the rules hold across all of a playback's runs, whatever is edited between them" (
   seed: Int,
   weather: Weather,
@@ -355,6 +374,7 @@ test "the rules hold across all of a playback's runs, whatever is edited between
 ) {
   var mission = crowded_mission(seed, weather), luck = random.new(seed)
   var findings = audit.Findings {}, first = 0
+  edits = each(Edits.all)
   for _ in 0..5 {
     until = first + luck.below(3000)
     run = audit.Run { first, last: min(until, mission.end()) }
@@ -375,7 +395,13 @@ test "the rules hold across all of a playback's runs, whatever is edited between
       expect due.all(packet => not wanted.has(packet) or findings.archived.has(packet))
     }
 
-    drawn = crowded_mission(luck.below(1 << 60), weather)
+    next_seed = luck.below(1 << 60)
+    drawn = match edits {
+      :new_observations => crowded_mission(next_seed, weather)
+      :new_discards => with_discards(crowded_mission(seed, weather), next_seed)
+      :both => with_discards(crowded_mission(next_seed, weather), next_seed)
+    }
+
     edited = replanned(mission, run.last, if is_brief { with_brief_periods(drawn) } else { drawn })
     mission = trimmed(edited, findings)
     if mission != edited {
@@ -384,6 +410,27 @@ test "the rules hold across all of a playback's runs, whatever is edited between
 
     first = run.last + 1
   }
+}
+
+// The link is perfect, since a bridge across an erased block changes where losses fall.
+test "a discarded observation costs no more listening time than one that's left out" (seed: Int) {
+  marked = with_discards(crowded_mission(seed, :clear), seed)
+  left_out = Mission {
+    ..marked,
+    observations: marked.observations.filter(one => not one.is_discarded),
+  }
+
+  expect requests_and_answers(fly_until(marked, "marked", none))
+    == requests_and_answers(fly_until(left_out, "left-out", none))
+  expect io.read("marked/packets.bin") == io.read("left-out/packets.bin")
+}
+
+// It leaves out the counts of what wasn't needed, since an erased block's slots are silent.
+fn requests_and_answers(outcome: Outcome) -> Text {
+  outcome.timeline.lines()
+    .filter(line => not line.contains("erasure"))
+    .map(line => line.cut('(').0)
+    .join("\n")
 }
 
 test "a bridge is stored if it's wanted when its answer is due, even if it was heard earlier" {
