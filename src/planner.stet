@@ -20,6 +20,11 @@ pub fn plan(
   proved require ledger.periods == mission.periods
   claim can_book(ledger, index, result, now)
 
+  // A packet that's only discarded, or isn't listed, is asked for only between two wanted ones.
+  claim every range in result {
+    is_wanted(mission, range.start) and is_wanted(mission, range.end - 1)
+  }
+
   // The first turn goes only to observations that can be finished, and it keeps all that it chose.
   claim ledger.rooms[index].commands == 0
     or last serve_finishable returned turn

@@ -15,6 +15,11 @@ pub type Selection {
 }
   claim are_apart(@budget.in_flight) and are_apart(@gaps)
   claim is_cover(@ranges, @gaps, @budget)
+  claim have_ends_in(@ranges, @gaps)
+
+pub spec fn have_ends_in(ranges: [Span], gaps: [Span]) -> Bool {
+  every range in ranges { covers(gaps, range.start) and covers(gaps, range.end - 1) }
+}
 
 // The ranges ask for every gap within the budget, and their bridges cross nothing that's in flight.
 pub spec fn is_cover(ranges: [Span], gaps: [Span], budget: Budget) -> Bool {
@@ -433,6 +438,7 @@ fn largest_size(limit: Int, fits: fn(Int) -> Bool) -> Int {
 fn cover(gaps: [Span], budget: Budget) -> Cover? {
   proved require are_apart(gaps), are_apart(budget.in_flight)
   claim if result is some(found) { is_cover(found.ranges, gaps, budget) }
+  claim if result is some(found) { have_ends_in(found.ranges, gaps) }
 
   if spans.total_size(gaps) > budget.capacity { return none }
   excess = gaps.size - budget.commands
@@ -495,6 +501,7 @@ spec fn is_on_bridge(gaps: [Span], is_bridged: [Bool], packet: Int) -> Bool {
 fn bridged(gaps: [Span], is_bridged: [Bool]) -> List<Span> {
   proved require are_apart(gaps), is_bridged.size == gaps.size
   claim are_apart(result)
+  claim have_ends_in(result, gaps)
   claim result.size == gaps.size - is_bridged.count(flag => flag)
   claim every packet: Int {
     if covers(gaps, packet) { covers(result, packet) }
