@@ -40,6 +40,9 @@ def check_catalog(mission, entries, archived):
         missing = numbers(observation) - archived
         is_calibrated = set(observation["calibrations"]) <= whole_calibrations
         assert {number for gap in entry["missing"] for number in numbers(gap)} == missing, entry
+        assert (entry["status"] == "discarded") == observation.get("discard", False), entry
+        if entry["status"] == "discarded":
+            continue
         assert (entry["status"] == "complete") == (is_calibrated and not missing), entry
         assert (entry["status"] == "unretrieved") == (missing == numbers(observation)), entry
 
@@ -121,6 +124,12 @@ tiny = {
 }
 entries, _ = fly("tiny", **tiny, periods=periods(8, 24, PACKETS, 20), simulation={"packet_loss": 0.2})
 assert sum(entry["status"] == "complete" for entry in entries) > 0.99 * len(entries)
+
+# Every other one is discarded, so requests have to bridge them.
+spoiled = {**tiny, "observations": [{**o, "discard": n % 2 == 1} for n, o in enumerate(tiny["observations"])]}
+entries, _ = fly("spoiled", **spoiled, periods=periods(8, 24, PACKETS, 20), simulation={"packet_loss": 0.2})
+assert sum(entry["status"] == "complete" for entry in entries) > 0.99 * len(entries[::2])
+assert all(entry["archived"] == 0 for entry in entries[1::2])
 
 # All of these share one long calibration.
 shared = {
