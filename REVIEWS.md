@@ -69,3 +69,80 @@ These follow from what's documented. I saw each, and each could hurt a user.
   a million packets. None took a minute. With three running at once, README.md's times were
   hopeful for 20,000 observations with unlisted packets between them: up to 9 seconds of computing
   in 8 periods, and 17 in 200. With 2,000 commands in each of 200 periods, the disk brings it to 45.
+
+## 2027-01-08, at d53973c
+
+A second look, where the review above didn't go. Two more bugs, both in catalog.json. Neither loses
+a packet, and a resume puts the catalog right. The code hasn't changed, so the two above are open.
+
+### 1. A run whose folder was moved aside overwrites another playback's catalog
+
+    tmp/main examples/pluto.json tmp/c --speed 36000 &
+    sleep 3; mv tmp/c tmp/c-old
+    tmp/main examples/pluto.json tmp/c --until 1h; wait $!
+
+**Right:** tmp/c/catalog.json says that all six are unretrieved, since tmp/c/packets.bin is empty
+(rule 5). The first run saves its catalog beside its own packets, or else fails with exit 1.
+
+**What it did:** both runs exited 0, with no warning. tmp/c/catalog.json calls four observations
+`complete`, beside a packets.bin of 0 bytes. tmp/c-old has the 1,954 packets, and no catalog.
+
+It also overwrites the other playback's catalog if:
+- The folder is named by a link, such as `latest`, that's pointed at another playback during the
+  run. That exits 0 too.
+- The folder is removed with `rm -r`, 4.3 seconds in, to start over. The first run exits 1, but
+  leaves the new folder saying that closest-mosaic is complete, and no copy of it exists.
+
+### 2. Ctrl-C or SIGTERM during a long plan is ignored for 30 seconds, and leaves no catalog
+
+    python3 - > tmp/big.json <<'END'
+    import json
+    print(json.dumps({"light_time": "4h30m", "simulation": {"packet_loss": 0.2},
+      "recorder": {"packets": 1000000, "packets_per_block": 1024, "packet_bytes": 16},
+      "calibrations": [{"name": "c", "first": 0, "last": 99999}],
+      "observations": [{"name": f"o{i}", "first": 100000 + 45*i, "last": 100044 + 45*i,
+        "priority": i*7 % 10, "calibrations": ["c"]} for i in range(20000)],
+      "periods": [{"start": f"{d}d9h", "end": f"{d}d15h", "capacity": 150000, "commands": 50}
+        for d in range(8)]}))
+    END
+    timeout 5 tmp/main tmp/big.json tmp/e        # or timeout -s INT 5
+
+**Right:** it stops, and catalogs the first period's packets. README.md says that after "Ctrl-C or
+SIGTERM, it still catalogs what it has".
+
+**What it did:** it computed for 30 seconds more, said `stopped: the grace period after a signal ran
+out`, and died of the signal, with no table and no catalog.json. It takes a mission as slow as this.
+
+### For the owner to decide
+
+- **Should a shared calibration cost minutes?** README.md warns that its gaps take time, but not how
+  much. tmp/big.json takes 143 seconds on an idle machine, and 1 second if no observation uses the
+  calibration. With a calibration of 20,000 packets it takes about 30 seconds, and with 2,000, 5.
+- **Should small blocks?** A million packets in 3,000 periods take 108 seconds of computing in
+  blocks of one packet, 21 in blocks of 16, and 15 in blocks of 1,024. README.md doesn't say so.
+- **Should a resume cut off intact frames when there was no crash?** This is akin to the first
+  review's bug 1, but with an undamaged journal that's just old. Pause Pluto at 20h, take a snapshot
+  of the folder by hard links (`ln tmp/d/* tmp/snap`), and finish the original. Then look at the
+  snapshot with `--resume --until 20h`. That exits 0, and cuts the shared packets.bin from 1,954
+  packets to 892. The original can no longer be resumed.
+- **Should a run notice that its journal was emptied?** This is akin to the first review's bug 2.
+  It goes on, and exits 0. A resume then says `nothing to resume`, and a fresh run is refused.
+
+### What I tried that held
+
+- Crashes, made by cutting the journal, with or without a torn line. 1,000 random missions were
+  resumed from every line, and matched an unbroken run byte for byte.
+- Crashes and edits together, as between two events of one second. 5,000 missions crashed six times
+  each, with new discards, ranges, priorities and periods. I held them against a model of my own for
+  rules 1 to 3, 7 and 8, the ends of requests, the missing ranges, and dropped frames.
+- The ticket's promise that nothing else changes. 2,000 missions with no discard gave the same
+  timeline, table, packets.bin and catalog.json as a build of c14e12a. Paused by that build and
+  resumed by this one, they ended the same too.
+- Priorities on a perfect link. With ample commands, 3,000 missions completed exactly the
+  observations that fit in order of priority. With few, 15,000 never lost the top observation to a
+  lower one.
+- Odd folder names, `.` and `..`, options before the operands, closed and full outputs, a reader
+  that stalls for 70 seconds, `nohup`, a limit on file size, and 1,000 nested observations.
+
+Two quibbles: a folder written as `out/.` is refused as an invalid path, and a resume that can't
+open packets.bin (I made it a folder) exits 2 with a line added to the journal, despite rule 8.
