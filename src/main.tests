@@ -856,3 +856,82 @@ test "whatever stops a playback that erases blocks unread, it's resumed to the s
     expect_same_end(simulate(() => run_command("mission.json out --timeline")).stdout, unbroken)
   })
 }
+
+const four_observations = `
+  {
+    "light_time": "1h",
+    "recorder": {"packets": 40, "packets_per_block": 10},
+    "observations": [
+      {"name": "a", "first": 0, "last": 9, "priority": 4},
+      {"name": "b", "first": 10, "last": 19, "priority": 3},
+      {"name": "c", "first": 20, "last": 24, "priority": 2},
+      {"name": "d", "first": 30, "last": 34, "priority": 1}
+    ],
+    "periods": [
+      {"start": "2h", "end": "3h", "capacity": 10, "commands": 1},
+      {"start": "6h", "end": "7h", "capacity": 10, "commands": 1},
+      {"start": "10h", "end": "11h", "capacity": 10, "commands": 2}
+    ]
+  }
+  `
+
+const four_complete = """
+  OBSERVATION  STATUS    PACKETS  LACKS CALIBRATION
+  a            complete    10/10
+  b            complete    10/10
+  c            complete      5/5
+  d            complete      5/5
+
+  4 complete, 0 partial, 0 unretrieved
+
+  """
+
+// Flies that mission to its end, and passes on its journal's twelve lines.
+fn with_finished_playback(scene: fn([Text])) {
+  with_mission(four_observations, () => {
+    expect_output("mission.json out", four_complete)
+    text = read_file("out/journal") else panic("a run leaves it")
+    lines: List<Text> = text.lines().map(line => "{line}\n")
+    expect lines.size == 12
+    scene(lines)
+  })
+}
+
+test "a journal that's damaged from some line to its end is refused" with scenarios {
+  (intact, options) = each((1, "--resume --until 1h"), (10, "--resume"))
+  with_finished_playback(lines => {
+    damaged = lines[intact..].join("").replace(`{"time"`, `{"tame"`)
+    write_file("out/journal", lines[..intact].join("") + damaged)
+    expect_refusal("mission.json out {options}", "journal")
+  })
+}
+
+test "a journal that's cut short by more than a crash could is refused" with scenarios {
+  (kept, options) = each((0, "--resume"), (4, "--resume --until 3h"), (8, "--resume"))
+  with_finished_playback(lines => {
+    write_file("out/journal", lines[..kept].join(""))
+    expect_refusal("mission.json out {options}", "journal")
+  })
+}
+
+test "a journal from an earlier pause is refused, even with one answer in flight" with scenarios {
+  with_finished_playback(lines => {
+    _ = run_command("mission.json older --until 10h45m")
+    write_file("out/journal", read_file("older/journal") else panic("a pause leaves it"))
+    expect_refusal("mission.json out --resume", "journal")
+
+    write_file("out/journal", lines.join(""))
+    expect_output("mission.json out --resume --timeline", four_complete)
+  })
+}
+
+test "a journal that lacks only its last answer is resumed, as after a crash" with scenarios {
+  with_finished_playback(lines => {
+    unbroken = results_in("out")
+    write_file("out/journal", lines[..9].join("") + lines[9].first_bytes(20))
+    last_events = " 11h00m00s  period 3  archived 30-34 (0 damaged, 0 not needed)\n"
+      + " 11h00m00s  period 3  ordered erasure of blocks 0-3\n"
+    expect_output("mission.json out --resume --timeline", last_events + four_complete)
+    expect results_in("out") == unbroken
+  })
+}
