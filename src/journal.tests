@@ -24,6 +24,20 @@ test "damage to an earlier line isn't taken for the journal's end" {
   }
 }
 
+test "damage that starts before the last line is refused, however far it goes" {
+  whole = written(sample)
+  last_line = written(sample[..2]).size
+  start = each(0..last_line)
+  for end in start + 1..=whole.size {
+    var source = copy whole
+    for edit byte in source[start..end] {
+      if byte != '\n' or end <= last_line { byte = 0 }
+    }
+
+    if source[..last_line] != whole[..last_line] { expect parse(source) fails Damaged {} }
+  }
+}
+
 test "an intact line that can't be understood isn't taken for a torn one" {
   expect parse("{checksum("0 []")} 0 []\n") fails Damaged {}
 }

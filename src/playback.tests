@@ -451,3 +451,72 @@ test "a playback stays where it stood if its last periods are removed" {
   expect fly_until(mission, "out", 4999) fails history.CannotResume { .. }
   _ = fly_until(mission, "out", 5000)
 }
+
+fn archived_count(entries: [Entry]) -> Int { spans.total_size(History(entries).archived()) }
+
+// How many uncounted frames a resume may cut off after these entries, worked out packet by packet.
+fn most_uncounted(mission: Mission, entries: [Entry]) -> Int {
+  var in_flight = List<Request>(), archived = List<Span>()
+  for entry in entries {
+    if entry.event is :requested(requests) { in_flight.extend(requests) }
+    if entry.event is :answered(stored) {
+      in_flight.retain(request => request.due > entry.time)
+      archived.extend(stored)
+    }
+  }
+
+  if entries.last()?.event is some(:run_ended) { return 0 }
+  moment = in_flight.map(request => request.due).min() else return 0
+  var due = 0, storable = 0
+  for request in in_flight {
+    for at in 0..request.packets.size() {
+      arrival = mission.periods[request.period].time_after(request.first_slot + at + 1)
+      is_new = not archived.any(span => span.has(request.packets.start + at))
+      due += Int(request.due == moment)
+      storable += Int(arrival <= moment and is_new)
+    }
+  }
+
+  max(due, storable)
+}
+
+// Leaves a folder with these files, and returns what a resume leaves in its packets.bin.
+fn frames_after_resume(mission: Mission, entries: [Entry], frames: [u8]) -> List<u8>? {
+  io.make_folders("cut")
+  io.save("cut/journal", journal.text_of(entries))
+  io.save("cut/packets.bin", frames)
+  _ = fly_until(mission, "cut", History(entries).time()) catch e {
+    expect "{e}".contains("journal") and io.read("cut/packets.bin") == frames
+    return none
+  }
+
+  io.read("cut/packets.bin")
+}
+
+test "wherever the journal ends, a resume cuts off what a crash could leave there, and no more" (
+  seed: Int,
+  weather: Weather,
+  is_brief: Bool,
+) {
+  var mission = crowded_mission(seed, weather)
+  if is_brief { mission = with_brief_periods(mission) }
+  _ = fly_until(mission, "out", random.new(seed).below(mission.end()))
+  _ = fly_until(mission, "out", none)
+  (entries, frames) = (journal.parse(io.read("out/journal")), io.read("out/packets.bin"))
+  frame_size = mission.recorder.packet_bytes + 8
+
+  for count in 1..=entries.size {
+    kept = entries[..count]
+    counted = frames[..archived_count(kept) * frame_size]
+    longest = counted + List.filled(most_uncounted(mission, kept) * frame_size, u8(0))
+    expect frames_after_resume(mission, kept, longest + [0]) is none
+
+    // A real crash leaves the frames of the next entry.
+    crashed = frames[..archived_count(entries.first_items(count + 1)) * frame_size]
+    for accepted in [copy crashed, longest] {
+      expect frames_after_resume(mission, kept, accepted) is some(left)
+        and left.starts_with(counted)
+        and frames.starts_with(left)
+    }
+  }
+}
