@@ -1,7 +1,10 @@
 # Notes
 
 ## Open questions
-None.
+- **Is it right that a resume may cut off more than the answers that are next due?** That was given
+  as the limit, but where several packets share a second, a real crash can also leave the first
+  frames of a later answer. Rule 6 needs that crash to resume, so just there the limit is the
+  unarchived frames that can arrive by that moment.
 
 ## Rules that must always hold
 These hold across all the runs of a playback, whatever was edited between them.
@@ -21,6 +24,7 @@ These hold across all the runs of a playback, whatever was edited between them.
 9. No listening time is spent for the sake of an observation once it's discarded, beyond the
    requests that have already left.
 10. Discarding takes nothing out of packets.bin.
+11. A resume never removes more from packets.bin than one crash could have left uncounted.
 
 ## Other rules
 - A period's requests leave exactly one round trip before it starts, and fill its slots in packet
@@ -65,4 +69,5 @@ These hold across all the runs of a playback, whatever was edited between them.
 - With `--speed`, a run lasts until the time at which it will stand, even if nothing happens then.
   A resume is paced from the standing time, so a wait that a signal cut short starts over.
 - Only a run that reaches its `--until` prints `paused at`.
-- A journal that's damaged anywhere but at its end is refused.
+- A journal that ends with a pause or an end, and then a torn line, allows no uncounted bytes in
+  packets.bin, as if that line weren't there.

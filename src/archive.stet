@@ -46,13 +46,20 @@ pub fn Archive.resume(folder: Path, mission: Mission, until: Seconds?) -> (Archi
     identical(plan, mission)
       and History.check_plan(past, mission, until) returned _
       and check_frames(_, past, mission.recorder) returned _
+      and check_uncounted(_, past, mission) returned _
   }
 
   if not io.exists(journal_path(folder)) { fail nothing_to_resume }
   lock = lock_folder(folder)
   past = History(journal.parse(io.read(journal_path(folder))))
+  size = io.stat(frames_path(folder))?.size else 0
+  if past.entries.is_empty() and size > 0 {
+    fail CannotResume { reason: "nothing to resume: the journal has lost all its entries" }
+  }
+
   past.check_plan(mission, until)
   check_frames(frames_path(folder), past, mission.recorder)
+  check_uncounted(size, past, mission)
   (begin_run(folder, lock, past, mission), past)
 }
 
@@ -80,6 +87,25 @@ fn check_frames(path: Path, past: History, recorder: Recorder) {
   }
 }
 
+fn counted_size(past: History, recorder: Recorder) -> Int {
+  total_size(past.archived()) * frame_size(recorder)
+}
+
+// Fails if a packets.bin of this size has more than a crash could have left uncounted.
+fn check_uncounted(size: Int, past: History, mission: Mission) {
+  claim succeeds
+    == (size - counted_size(past, mission.recorder)
+      <= past.most_uncounted(mission) * frame_size(mission.recorder))
+
+  uncounted = size - counted_size(past, mission.recorder)
+  if uncounted > past.most_uncounted(mission) * frame_size(mission.recorder) {
+    fail CannotResume {
+      reason: "the journal doesn't count the last {uncounted.with_noun("byte", "bytes")} of"
+        + " packets.bin, which is more than a crash could have left",
+    }
+  }
+}
+
 fn begin_run(folder: Path, take lock: io.Lock, past: History, mission: Mission) -> Archive {
   // The journal is written afresh, since its last line may be torn or not yet on the disk. It comes
   // before packets.bin, or a crash could leave a used folder with nothing to resume.
@@ -88,7 +114,7 @@ fn begin_run(folder: Path, take lock: io.Lock, past: History, mission: Mission) 
 
   // Any further frames were never counted. Their answer is still awaited, and brings them again.
   frames = io.open_to_write(frames_path(folder))
-  frames.resize(total_size(past.archived()) * frame_size(mission.recorder))
+  frames.resize(counted_size(past, mission.recorder))
   frames.sync()
 
   Archive { folder, frames, journal: io.open_to_write(journal_path(folder), create: false), lock }

@@ -1,5 +1,6 @@
 import system { FakeDisk }
-import ./samples { mission_with }
+import ./ledger { Ledger }
+import ./samples { mission_with, period }
 import ./spans { Span }
 
 with Fs, Disk, FileInfo, FileControl = FakeDisk.new()
@@ -8,7 +9,7 @@ const first = Packet { number: 7, payload: [1, 2] }
 const second = Packet { number: 3, payload: [3, 4] }
 
 const sample = Mission {
-  ..mission_with([]),
+  ..mission_with([], [period(1000, 10, 2)]),
   recorder: Recorder { packets: 95, packets_per_block: 10, packet_bytes: 2 },
 }
 
@@ -38,10 +39,17 @@ test "a folder is locked while its archive is open" {
   expect Archive.create("out", sample) fails InUse {}
 }
 
-// Leaves a playback that has counted `first` as archived, with these bytes in packets.bin.
+// Leaves a playback that has counted `first` as archived and awaits three more frames, with these
+// bytes in packets.bin.
 fn stop_with(frames: [u8]) {
   archive = Archive.create("out", sample)
-  archive.record(Entry { time: 9, event: :answered([Span(7, 8)]) })
+  var booked = Ledger(sample.light_time, sample.periods)
+  archive.record(Entry {
+    time: 0,
+    event: :requested(booked.book_all(0, [Span(7, 8), Span(1, 4)], 0)),
+  })
+
+  archive.record(Entry { time: 1010, event: :answered([Span(7, 8)]) })
   archive.frames.add(frames)
 }
 
@@ -51,13 +59,13 @@ test "a resume cuts off what was never counted, and adds to the rest" {
   io.save("out/journal", io.read("out/journal") + "12ab".bytes)
 
   (archive, past) = Archive.resume("out", sample, none)
-  expect past.time() == 9 and past.archived() == [Span(7, 8)]
+  expect past.time() == 1010 and past.archived() == [Span(7, 8)]
   expect Archive.resume("out", sample, none) fails InUse {}
 
   archive.store([second])
-  archive.record(Entry { time: 10, event: :run_ended })
+  archive.record(Entry { time: 1020, event: :run_ended })
   expect io.read("out/packets.bin") == first.frame() + second.frame()
-  expect journal.parse(io.read("out/journal")).map(entry => entry.time) == [0, 9, 9, 10]
+  expect journal.parse(io.read("out/journal")).map(entry => entry.time) == [0, 0, 1010, 1010, 1020]
 }
 
 test "a resume is refused if an archived packet is missing or damaged" {

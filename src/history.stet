@@ -35,6 +35,34 @@ pub fn History.awaited(self, index: Size) -> List<Request>? {
   (try @requests.get(index)).filter(request => request.due > @last_answer)
 }
 
+// Returns the most frames that a crash could have left in packets.bin after the archived ones. A
+// run stores one moment's answers at a time, and enters them in the journal before it goes on.
+pub fn History.most_uncounted(self, mission: Mission) -> Int {
+  claim if @entries.last()?.event is some(:run_ended) { result == 0 }
+  claim if every requests in @requests {
+    every request in requests { request.due <= @last_answer }
+  } {
+    result == 0
+  }
+
+  if @entries.last()?.event is some(:run_ended) { return 0 }
+  in_flight = @requests.flat_map(requests => requests.filter(request => request.due > @last_answer))
+  moment = in_flight.first()?.due else return 0
+  due = in_flight.filter(request => request.due == moment).map(request => request.packets)
+
+  // Times are rounded to seconds, so a later answer's first frames may come in with those.
+  heard =
+    in_flight.filter_map(request => heard_by(moment, request, mission.periods[request.period]))
+  storable = spans.difference(heard, spans.joined(@archived()))
+  max(spans.total_size(due), spans.total_size(storable))
+}
+
+// Returns the request's packets whose slots have ended by `time`.
+fn heard_by(time: Seconds, request: Request, period: Period) -> Span? {
+  count = min(period.slots_by(time) - request.first_slot, request.packets.size())
+  if count > 0 { Span(request.packets.start, request.packets.start + count) } else { none }
+}
+
 pub spec fn was_archived(past: History, packet: Int) -> Bool {
   any entry in past.entries {
     entry.event is :answered(archived) and covers(archived, packet)

@@ -57,18 +57,32 @@ pub Damaged is Shown {
 // Each line is synced before the next is written, so a crash can only tear the last. That one is
 // left out, since nothing was done on the strength of it.
 pub fn parse(source: [u8]) -> List<Entry> {
-  var entries = List<Entry>(), is_torn = false, offset = 0
+  var entries = List<Entry>(), offset = 0
   for line in source.split('\n') {
-    if line.cut(' ') is (sum, some(text)) and sum == checksum(text).bytes {
-      if is_torn { fail Damaged {} }
+    if intact_text(line) is some(text) {
       encoded = text.strip_prefix("{offset} ") else fail Damaged {}
       entries.push(json.decode_saved<Entry>(encoded) catch _ { fail Damaged {} })
-    } else {
-      is_torn = true
+    } else if offset + line.size + 1 < source.size or ends_in_another_line(line, offset) {
+      fail Damaged {}
     }
 
     offset += line.size + 1
   }
 
   entries
+}
+
+// Returns what follows the line's checksum, if that matches.
+fn intact_text(line: [u8]) -> [u8]? {
+  (sum, some(text)) = line.cut(' ') else return none
+  if sum == checksum(text).bytes { text } else { none }
+}
+
+// Damage to a line break joins two lines, and the second still says where it starts.
+fn ends_in_another_line(line: [u8], offset: Int) -> Bool {
+  words = line.split(' ').list()
+  start = words.get(words.size - 2)?.parse_digits(10) else return false
+  start > offset
+    and line.slice(start - offset, line.size) is some(rest)
+    and intact_text(rest) is not none
 }

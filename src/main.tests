@@ -7,6 +7,7 @@ import server/scenarios {
 }
 import ./audit
 import ./catalog { Catalog, Gap }
+import ./journal
 import ./packets
 import ./spacecraft
 
@@ -572,6 +573,10 @@ test "whatever stops a resume, the next one comes to the same end" with scenario
   with_mission(lossy_mission, () => {
     unbroken = run_command("mission.json whole --timeline").stdout
     paused = run_command("mission.json out --timeline --until 5h").stdout
+
+    // The run crashed in place of pausing, and tore both files.
+    entries = journal.parse(read_file_bytes("out/journal") else panic("a pause leaves it"))
+    write_file("out/journal", journal.text_of(entries[..entries.size - 1]))
     for path in ["out/packets.bin", "out/journal"] {
       write_file(path, concat([read_file_bytes(path) else panic("a pause leaves it"), "torn"]))
     }

@@ -38,6 +38,11 @@ pub fn Period.time_after(self, slots: Int) -> Seconds {
   @start + Int((i128(@end - @start) * slots + @capacity - 1) / @capacity)
 }
 
+// Returns how many of the period's packets have reached the ground by `time`.
+pub fn Period.slots_by(self, time: Seconds) -> Int {
+  Int(i128(time.clamp(@start, @end) - @start) * @capacity / (@end - @start))
+}
+
 pub data Simulation {
   seed: Int = 0,
   command_loss: Chance = 0.0,

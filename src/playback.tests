@@ -520,3 +520,15 @@ test "wherever the journal ends, a resume cuts off what a crash could leave ther
     }
   }
 }
+
+test "a crash is resumed even if a later answer's first frames were stored with the one that's due" {
+  // Only packet 0 is due in the first second, but 20 and 21 come in with it.
+  periods = [Period { start: 1000, end: 1002, capacity: 6, commands: 2 }]
+  mission = mission_with([observation("a", Span(0, 1)), observation("b", Span(20, 25))], periods)
+  _ = fly_until(mission, "out", 1001)
+  in_flight = copy journal.parse(io.read("out/journal"))[..2]
+
+  expect io.read("out/packets.bin") == frames_of(mission, [0, 20, 21])
+  expect frames_after_resume(mission, in_flight, frames_of(mission, [0, 20, 21]))?.size == 0
+  expect frames_after_resume(mission, in_flight, frames_of(mission, [0, 20, 21, 22])) is none
+}
