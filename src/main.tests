@@ -1,9 +1,10 @@
 // These tests run the real main on a simulated machine.
+import file_details
 import json
 import tasks
 import server/scenarios {
-  CommandResult, power_loss, read_file, read_file_bytes, remove_file, run_command, set_disk_fault,
-  start_command, wait, wait_for, write_file,
+  CommandResult, main_host, power_loss, read_file, read_file_bytes, remove_file, run_command,
+  set_disk_fault, start_command, wait, wait_for, write_file,
 }
 import ./audit
 import ./catalog { Catalog, Gap }
@@ -938,5 +939,67 @@ test "a journal that lacks only its last answer is resumed, as after a crash" wi
       + " 11h00m00s  period 3  ordered erasure of blocks 0-3\n"
     expect_output("mission.json out --resume --timeline", last_events + four_complete)
     expect results_in("out") == unbroken
+  })
+}
+
+fn files_in(folder: Str) -> List<List<u8>?> {
+  results_in(folder) + [read_file_bytes("{folder}/journal")]
+}
+
+// Changes the files as another program would.
+fn from_outside(change: fn() fails io.Error) {
+  main_host().run_function(() => change() catch e { panic("{e}") })
+}
+
+// The ways for the name out/ to stop leading to a run's folder. Unless it's removed, the folder is
+// then at old/.
+type Parting = moved | removed | relinked
+
+fn Parting.prepare(self) {
+  from_outside(() => if self is :relinked {
+    io.make_folders("old")
+    file_details.make_symlink("old", "out")
+  } else {
+    io.make_folders("out")
+  })
+}
+
+// Gives the name out/ to the folder new/.
+fn Parting.happen(self) {
+  from_outside(() => match self {
+    :moved => {
+      io.rename("out", "old")
+      io.rename("new", "out")
+    }
+    :removed => {
+      io.remove_tree("out")
+      io.rename("new", "out")
+    }
+    :relinked => {
+      io.remove("out")
+      file_details.make_symlink("new", "out")
+    }
+  })
+}
+
+test "a run leaves alone the playback that has taken its folder's name" with scenarios {
+  parting = each(Parting.all)
+  with_tool(() => {
+    _ = run_command("mission.json whole")
+    _ = run_command("mission.json new --until 1h")
+    other = files_in("new")
+
+    parting.prepare()
+    process = start_command("mission.json out --speed 3600")
+    wait(5500ms)
+    parting.happen()
+    exit_code = process.wait_for_exit(1m)
+
+    expect files_in("out") == other
+    if parting is :removed {
+      expect exit_code == 1
+    } else {
+      expect exit_code == 0 and results_in("old") == results_in("whole")
+    }
   })
 }
