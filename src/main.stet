@@ -38,6 +38,19 @@ claim never uses files except [
   Archive.save_catalog,
 ]
 
+// A path may come to lead elsewhere, so all that's written goes through a folder that's opened once.
+claim never uses files except [
+  files.read,
+  io.make_folders,
+  io.Folder.open_to_edit,
+  io.Folder.lock,
+  io.Folder.save,
+  io.Folder.open_to_write,
+  io.File.add,
+  io.File.resize,
+  io.File.sync,
+]
+
 // Plays back a simulated spacecraft's recorder, and catalogs the observations that were retrieved.
 data Options {
   mission: cli.File,  // a JSON file with the observations and the listening periods
@@ -112,6 +125,8 @@ fn play_and_catalog(playback: Playback) -> u8 {
 }
 
 fn main() -> u8 {
+  claim io.Folder.open_to_edit.calls.size <= 1
+
   options = cli.read<Options>("flyby") catch e { return cli.report(e) }
   source = io.read(options.mission.path()) catch e { return report_error(2, "{e}") }
   mission = mission_file.parse(source) catch e { return report_error(2, e.reason) }

@@ -1,6 +1,7 @@
 // These tests run the real main on a simulated machine.
 import file_details
 import json
+import sim
 import tasks
 import server/scenarios {
   CommandResult, main_host, power_loss, read_file, read_file_bytes, remove_file, run_command,
@@ -1000,6 +1001,44 @@ test "a run leaves alone the playback that has taken its folder's name" with sce
       expect exit_code == 1
     } else {
       expect exit_code == 0 and results_in("old") == results_in("whole")
+    }
+  })
+}
+
+// More than any run of small_mission makes.
+const file_operations = 150
+
+test "whenever its name is given to another folder, a run changes only one of the two"
+    with scenarios {
+  (parting, is_resume) = (each(Parting.all), each(false, true))
+  operation = each(1..=file_operations)
+  with_tool(() => {
+    _ = run_command("mission.json new --until 1h")
+    parting.prepare()
+    if is_resume { _ = run_command("mission.json out --until 5h") }
+    (own, other) = (files_in("out"), files_in("new"))
+
+    (run, parted) = sim.pause_at_file_operation(
+      operation,
+      1m,
+      () => run_command(if is_resume { "mission.json out --resume" } else { "mission.json out" }),
+      _ => {
+        is_begun = files_in("out") != own
+        parting.happen()
+        is_begun
+      },
+    )
+
+    expect parted is none or operation < file_operations
+    is_begun = parted else return
+
+    // A resume that has yet to open its folder finds the other playback, and carries that on.
+    if files_in("out") != other {
+      expect is_resume and not is_begun and run.exit_code == 0
+      expect parting is :removed or files_in("old") == own
+      expect read_file_bytes("out/packets.bin")?.size == 30 * 16
+    } else if run.exit_code == 0 and parting is not :removed {
+      expect read_file("old/catalog.json")?.contains(`"complete"`) == true
     }
   })
 }
