@@ -25,6 +25,7 @@ These hold across all the runs of a playback, whatever was edited between them.
    requests that have already left.
 10. Discarding takes nothing out of packets.bin.
 11. A resume never removes more from packets.bin than one crash could have left uncounted.
+12. A run never writes into a folder other than the one that it began in.
 
 ## Other rules
 - A period's requests leave exactly one round trip before it starts, and fill its slots in packet
@@ -68,6 +69,7 @@ These hold across all the runs of a playback, whatever was edited between them.
 - A mission file that's invalid by itself is refused for that, before it's compared with the past.
 - With `--speed`, a run lasts until the time at which it will stand, even if nothing happens then.
   A resume is paced from the standing time, so a wait that a signal cut short starts over.
+- The folder may be named by a link, but a link in place of one of its three files isn't followed.
 - Only a run that reaches its `--until` prints `paused at`.
 - A journal that ends with a pause or an end, and then a torn line, allows no uncounted bytes in
   packets.bin, as if that line weren't there.

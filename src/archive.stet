@@ -9,13 +9,12 @@ import ./mission { Mission, Recorder, Seconds }
 import ./packets { Packet, frame_overhead, intact_packet }
 import ./spans { total_size }
 
-pub type Archive { folder: Path, frames: io.File, journal: io.File, lock: io.Lock }
+// The folder is kept open, since its path may come to lead to another playback's.
+pub type Archive { folder: io.Folder, frames: io.File, journal: io.File, lock: io.Lock }
 
-fn catalog_path(folder: Path) -> Path { "{folder}/catalog.json" }
-
-fn frames_path(folder: Path) -> Path { "{folder}/packets.bin" }
-
-fn journal_path(folder: Path) -> Path { "{folder}/journal" }
+const catalog_name = "catalog.json"
+const frames_name = "packets.bin"
+const journal_name = "journal"
 
 pub data InUse {}
 
@@ -23,25 +22,26 @@ pub InUse is Shown {
   fn text(self) -> LogLine { "another run is using the folder" }
 }
 
-fn lock_folder(folder: Path) -> io.Lock {
-  io.lock("{folder}/", 0s) catch io.Error { reason: :busy, .. } { fail InUse {} }
+fn lock_folder(folder: io.Folder) -> io.Lock {
+  folder.lock(0s) catch io.Error { reason: :busy, .. } { fail InUse {} }
 }
 
 // Fails if the folder has any of an earlier playback's files, which may be the only copy.
-pub fn Archive.create(folder: Path, mission: Mission) -> Archive {
-  io.make_folders(folder)
+pub fn Archive.create(path: Path, mission: Mission) -> Archive {
+  io.make_folders(path)
+  folder = io.Folder.open_to_edit(path)
   lock = lock_folder(folder)
-  for path in [catalog_path(folder), frames_path(folder), journal_path(folder)] {
-    if io.exists(path) { fail io.error(path, :exists) }
+  for name in [catalog_name, frames_name, journal_name] {
+    if folder.exists(name) { fail folder.error(name, :exists) }
   }
 
   begin_run(folder, lock, History([]), mission)
 }
 
 // Opens the folder's playback, to carry on with this mission.
-pub fn Archive.resume(folder: Path, mission: Mission, until: Seconds?) -> (Archive, History) {
+pub fn Archive.resume(path: Path, mission: Mission, until: Seconds?) -> (Archive, History) {
   // Nothing is written unless the plan and the archived packets have passed their checks.
-  claim never uses files except [files.read, io.lock, begin_run]
+  claim never uses files except [files.read, io.Folder.open_to_edit, io.Folder.lock, begin_run]
   claim before begin_run(_, _, past, plan) {
     identical(plan, mission)
       and History.check_plan(past, mission, until) returned _
@@ -49,16 +49,17 @@ pub fn Archive.resume(folder: Path, mission: Mission, until: Seconds?) -> (Archi
       and check_uncounted(_, past, mission) returned _
   }
 
-  if not io.exists(journal_path(folder)) { fail nothing_to_resume }
+  if not io.exists("{path}/{journal_name}") { fail nothing_to_resume }
+  folder = io.Folder.open_to_edit(path)
   lock = lock_folder(folder)
-  past = History(journal.parse(io.read(journal_path(folder))))
-  size = io.stat(frames_path(folder))?.size else 0
+  past = History(journal.parse(folder.read(journal_name)))
+  size = folder.stat(frames_name)?.size else 0
   if past.entries.is_empty() and size > 0 {
     fail CannotResume { reason: "nothing to resume: the journal has lost all its entries" }
   }
 
   past.check_plan(mission, until)
-  check_frames(frames_path(folder), past, mission.recorder)
+  check_frames(folder, past, mission.recorder)
   check_uncounted(size, past, mission)
   (begin_run(folder, lock, past, mission), past)
 }
@@ -66,13 +67,13 @@ pub fn Archive.resume(folder: Path, mission: Mission, until: Seconds?) -> (Archi
 fn frame_size(recorder: Recorder) -> Int { recorder.packet_bytes + frame_overhead }
 
 // Fails unless the file starts with an intact frame for each packet that was counted as archived.
-fn check_frames(path: Path, past: History, recorder: Recorder) {
+fn check_frames(folder: io.Folder, past: History, recorder: Recorder) {
   archived = past.archived()
   if archived.is_empty() { return }  // A crash may have come before the file was made.
-  if not io.exists(path) { fail CannotResume { reason: "packets.bin is missing" } }
+  if not folder.exists(frames_name) { fail CannotResume { reason: "packets.bin is missing" } }
 
   size = frame_size(recorder)
-  var frames = io.reader(path)
+  var frames = folder.open(frames_name).into_reader()
   for span in archived {
     for number in span.start..span.end {
       if frames.fill(size) < size
@@ -106,18 +107,23 @@ fn check_uncounted(size: Int, past: History, mission: Mission) {
   }
 }
 
-fn begin_run(folder: Path, take lock: io.Lock, past: History, mission: Mission) -> Archive {
+fn begin_run(
+  take folder: io.Folder,
+  take lock: io.Lock,
+  past: History,
+  mission: Mission,
+) -> Archive {
   // The journal is written afresh, since its last line may be torn or not yet on the disk. It comes
   // before packets.bin, or a crash could leave a used folder with nothing to resume.
   began = Entry { time: past.time(), event: :run_began(Terms(mission)) }
-  io.save(journal_path(folder), journal.text_of(past.entries + [began]))
+  folder.save(journal_name, journal.text_of(past.entries + [began]))
 
   // Any further frames were never counted. Their answer is still awaited, and brings them again.
-  frames = io.open_to_write(frames_path(folder))
+  frames = folder.open_to_write(frames_name)
   frames.resize(counted_size(past, mission.recorder))
   frames.sync()
 
-  Archive { folder, frames, journal: io.open_to_write(journal_path(folder), create: false), lock }
+  Archive { frames, journal: folder.open_to_write(journal_name, create: false), folder, lock }
 }
 
 // Once this returns, the entry survives a power cut. If it fails, nothing more may be recorded.
@@ -159,11 +165,11 @@ pub fn Archive.store(self, batch: [Packet]) {
 }
 
 pub fn Archive.save_catalog(self, catalog: Catalog) {
-  claim before io.save(path, text, _) {
-    path == catalog_path(@folder) and json.means(text, catalog)
+  claim before io.Folder.save(folder, name, text, _, _) {
+    identical(folder, @folder) and name == catalog_name and json.means(text, catalog)
   }
 
-  claim if succeeds { io.save returned _ }
+  claim if succeeds { io.Folder.save returned _ }
 
-  io.save(catalog_path(@folder), json.pretty(json.encode(catalog)) + "\n")
+  @folder.save(catalog_name, json.pretty(json.encode(catalog)) + "\n")
 }

@@ -38,7 +38,8 @@ claim never uses files except [
   Archive.save_catalog,
 ]
 
-// A path may come to lead elsewhere, so all that's written goes through a folder that's opened once.
+// A path may come to lead elsewhere, so all that's written goes through a folder that's opened
+// once.
 claim never uses files except [
   files.read,
   io.make_folders,

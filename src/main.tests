@@ -943,8 +943,11 @@ test "a journal that lacks only its last answer is resumed, as after a crash" wi
   })
 }
 
-fn files_in(folder: Str) -> List<List<u8>?> {
-  results_in(folder) + [read_file_bytes("{folder}/journal")]
+// Unlike `read_file`, this follows a link to the folder.
+fn files_in(folder: Path) -> List<List<u8>?> {
+  main_host().run_function(() => ["packets.bin", "catalog.json", "journal"].map(name => {
+    some(io.read("{folder}/{name}") catch _ { return none })
+  }))
 }
 
 // Changes the files as another program would.
@@ -1036,7 +1039,7 @@ test "whenever its name is given to another folder, a run changes only one of th
     if files_in("out") != other {
       expect is_resume and not is_begun and run.exit_code == 0
       expect parting is :removed or files_in("old") == own
-      expect read_file_bytes("out/packets.bin")?.size == 30 * 16
+      expect files_in("out")[0]?.size == 30 * 16
     } else if run.exit_code == 0 and parting is not :removed {
       expect read_file("old/catalog.json")?.contains(`"complete"`) == true
     }
