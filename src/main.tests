@@ -1045,3 +1045,35 @@ test "whenever its name is given to another folder, a run changes only one of th
     }
   })
 }
+
+fn commands_in(stdout: Str) -> List<Text> {
+  events_in(stdout).filter(event => event.contains("requested") or event.contains("erasure"))
+}
+
+// It must have stopped with a message that names the file, and have a catalog only if its packets
+// are whole.
+fn expect_stopped_by(name: Str, run: CommandResult) {
+  expect run.exit_code == 1 and run.stderr.contains(name) and not run.stdout.contains("paused")
+  expect run.stdout.contains("OBSERVATION") == (name == "journal")
+  expect (saved_catalog() is not none) == (name == "journal")
+}
+
+fn result_of(process: scenarios.HostProcess) -> CommandResult {
+  exit_code = process.wait_for_exit(1m) else panic("every run here ends within a minute")
+  CommandResult { exit_code, stdout: process.stdout(), stderr: process.stderr() }
+}
+
+test "a run stops if packets.bin or the journal is emptied" with scenarios {
+  name = each("packets.bin", "journal")
+  with_mission(four_observations, () => {
+    process = start_command("mission.json out --speed 3600 --timeline")
+    wait(5s)
+    from_outside(() => io.open_to_write("out/{name}").resize(0))
+    earlier = process.stdout()
+
+    run = result_of(process)
+    expect_stopped_by(name, run)
+    expect events_in(run.stdout) == events_in(earlier)
+    expect name != "journal" or run.stdout.ends_with("1 complete, 0 partial, 3 unretrieved\n")
+  })
+}
