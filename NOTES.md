@@ -26,6 +26,8 @@ These hold across all the runs of a playback, whatever was edited between them.
 10. Discarding takes nothing out of packets.bin.
 11. A resume never removes more from packets.bin than one crash could have left uncounted.
 12. A run never writes into a folder other than the one that it began in.
+13. No block is ordered erased, and no observation is called complete, on the strength of packets
+    that were cut from packets.bin.
 
 ## Other rules
 - A period's requests leave exactly one round trip before it starts, and fill its slots in packet
@@ -69,6 +71,9 @@ These hold across all the runs of a playback, whatever was edited between them.
 - A mission file that's invalid by itself is refused for that, before it's compared with the past.
 - With `--speed`, a run lasts until the time at which it will stand, even if nothing happens then.
   A resume is paced from the standing time, so a wait that a signal cut short starts over.
+- A file that's renamed during a run counts as removed. Once a run has noticed harm, putting the
+  file back doesn't help. If it can't look packets.bin up at its end, it has no catalog either.
+- A run that finds a file harmed exits with 1, even after a signal.
 - The folder may be named by a link, but a link in place of one of its three files isn't followed.
 - Only a run that reaches its `--until` prints `paused at`.
 - A journal that ends with a pause or an end, and then a torn line, allows no uncounted bytes in

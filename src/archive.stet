@@ -3,6 +3,7 @@
 import io
 import json
 import ./catalog { Catalog }
+import ./guarded_file { GuardedFile }
 import ./history { CannotResume, History, nothing_to_resume }
 import ./journal { Entry, Terms }
 import ./mission { Mission, Recorder, Seconds }
@@ -10,7 +11,7 @@ import ./packets { Packet, frame_overhead, intact_packet }
 import ./spans { total_size }
 
 // The folder is kept open, since its path may come to lead to another playback's.
-pub type Archive { folder: io.Folder, frames: io.File, journal: io.File, lock: io.Lock }
+pub type Archive { folder: io.Folder, frames: GuardedFile, journal: GuardedFile, lock: io.Lock }
 
 const catalog_name = "catalog.json"
 const frames_name = "packets.bin"
@@ -35,45 +36,58 @@ pub fn Archive.create(path: Path, mission: Mission) -> Archive {
     if folder.exists(name) { fail folder.error(name, :exists) }
   }
 
-  begin_run(folder, lock, History([]), mission)
+  begin_run(folder, lock, none, History([]), mission)
 }
 
 // Opens the folder's playback, to carry on with this mission.
 pub fn Archive.resume(path: Path, mission: Mission, until: Seconds?) -> (Archive, History) {
   // Nothing is written unless the plan and the archived packets have passed their checks.
-  claim never uses files except [files.read, io.Folder.open_to_edit, io.Folder.lock, begin_run]
-  claim before begin_run(_, _, past, plan) {
+  claim never uses files except [
+    files.read,
+    io.Folder.open_to_edit,
+    io.Folder.lock,
+    GuardedFile.open,
+    begin_run,
+  ]
+  claim before begin_run(_, _, _, past, plan) {
     identical(plan, mission)
       and History.check_plan(past, mission, until) returned _
-      and check_frames(_, past, mission.recorder) returned _
+      and check_archived(_, past, mission.recorder) returned _
       and check_uncounted(_, past, mission) returned _
   }
 
   if not io.exists("{path}/{journal_name}") { fail nothing_to_resume }
   folder = io.Folder.open_to_edit(path)
   lock = lock_folder(folder)
-  past = History(journal.parse(folder.read(journal_name)))
-  size = folder.stat(frames_name)?.size else 0
+  record = open_existing(folder, journal_name) else fail nothing_to_resume
+  frames = open_existing(folder, frames_name)
+  past = History(journal.parse(record.file.read_all()))
+  size = frames?.size() else 0
   if past.entries.is_empty() and size > 0 {
     fail CannotResume { reason: "nothing to resume: the journal has lost all its entries" }
   }
 
   past.check_plan(mission, until)
-  check_frames(folder, past, mission.recorder)
+  check_archived(frames, past, mission.recorder)
   check_uncounted(size, past, mission)
-  (begin_run(folder, lock, past, mission), past)
+  record.check(folder)
+  (begin_run(folder, lock, frames, past, mission), past)
+}
+
+fn open_existing(folder: io.Folder, name: Str) -> GuardedFile? {
+  GuardedFile.open(folder, name, (try folder.stat(name)).size)
 }
 
 fn frame_size(recorder: Recorder) -> Int { recorder.packet_bytes + frame_overhead }
 
 // Fails unless the file starts with an intact frame for each packet that was counted as archived.
-fn check_frames(folder: io.Folder, past: History, recorder: Recorder) {
+fn check_archived(stored: GuardedFile?, past: History, recorder: Recorder) {
   archived = past.archived()
   if archived.is_empty() { return }  // A crash may have come before the file was made.
-  if not folder.exists(frames_name) { fail CannotResume { reason: "packets.bin is missing" } }
+  some(guarded) = stored else fail CannotResume { reason: "packets.bin is missing" }
 
   size = frame_size(recorder)
-  var frames = folder.open(frames_name).into_reader()
+  var frames = guarded.file.reader()
   for span in archived {
     for number in span.start..span.end {
       if frames.fill(size) < size
@@ -110,58 +124,68 @@ fn check_uncounted(size: Int, past: History, mission: Mission) {
 fn begin_run(
   take folder: io.Folder,
   take lock: io.Lock,
+  take stored: GuardedFile?,
   past: History,
   mission: Mission,
 ) -> Archive {
   // The journal is written afresh, since its last line may be torn or not yet on the disk. It comes
   // before packets.bin, or a crash could leave a used folder with nothing to resume.
   began = Entry { time: past.time(), event: :run_began(Terms(mission)) }
-  folder.save(journal_name, journal.text_of(past.entries + [began]))
+  text = journal.text_of(past.entries + [began])
+  folder.save(journal_name, text)
+  record = GuardedFile.open(folder, journal_name, text.size)
+
+  frames = stored else {
+    _ = folder.open_to_write(frames_name)
+    GuardedFile.open(folder, frames_name, 0)
+  }
 
   // Any further frames were never counted. Their answer is still awaited, and brings them again.
-  frames = folder.open_to_write(frames_name)
-  frames.resize(counted_size(past, mission.recorder))
-  frames.sync()
+  frames.cut_to(folder, counted_size(past, mission.recorder))
+  Archive { folder, frames, journal: record, lock }
+}
 
-  Archive { frames, journal: folder.open_to_write(journal_name, create: false), folder, lock }
+// These two fail if something else has shortened, lengthened, removed or replaced the file.
+pub fn Archive.check_frames(self) {
+  claim if succeeds { GuardedFile.check(@frames, @folder) returned _ }
+
+  @frames.check(@folder)
+}
+
+pub fn Archive.check_journal(self) {
+  claim if succeeds { GuardedFile.check(@journal, @folder) returned _ }
+
+  @journal.check(@folder)
 }
 
 // Once this returns, the entry survives a power cut. If it fails, nothing more may be recorded.
 pub fn Archive.record(self, entry: Entry) {
-  claim if succeeds {
-    io.File.add returned _ and after io.File.add(_, _) returned _ { io.File.sync returned _ }
-  }
-
-  claim io.File.add.calls.size <= 1
-  claim before io.File.add(file, bytes) {
+  claim if succeeds { GuardedFile.add returned _ }
+  claim GuardedFile.add.calls.size <= 1
+  claim before GuardedFile.add(file, _, bytes) {
     identical(file, @journal) and last Entry.line(entry, _) returned line and bytes == line.bytes
   }
 
-  claim before io.File.sync(file) { identical(file, @journal) }
-  claim never uses files except [io.File.size, io.File.add, io.File.sync]
+  claim never uses files except [files.read, GuardedFile.add]
 
-  @journal.add(entry.line(@journal.size()))
-  @journal.sync()
+  @check_frames()
+  @journal.add(@folder, entry.line(@journal.size()))
 }
 
 // Once this returns, the packets survive a power cut. If it fails, the file may end in part of a
 // frame, so nothing more may be stored.
 pub fn Archive.store(self, batch: [Packet]) {
-  claim if succeeds {
-    io.File.add returned _ and after io.File.add(_, _) returned _ { io.File.sync returned _ }
-  }
-
-  // The batch's frames are written once, to the archive's file, and it's that file that is synced.
-  claim io.File.add.calls.size <= 1
-  claim before io.File.add(file, bytes) {
+  // The batch's frames are written once, to the archive's file.
+  claim if succeeds { GuardedFile.add returned _ }
+  claim GuardedFile.add.calls.size <= 1
+  claim before GuardedFile.add(file, _, bytes) {
     identical(file, @frames) and bytes == batch.flat_map(packet => packet.frame())
   }
 
-  claim before io.File.sync(file) { identical(file, @frames) }
-  claim never uses files except [io.File.add, io.File.sync]
+  claim never uses files except [files.read, GuardedFile.add]
 
-  @frames.add(batch.flat_map(packet => packet.frame()))
-  @frames.sync()
+  @check_journal()
+  @frames.add(@folder, batch.flat_map(packet => packet.frame()))
 }
 
 pub fn Archive.save_catalog(self, catalog: Catalog) {

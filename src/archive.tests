@@ -50,7 +50,7 @@ fn stop_with(frames: [u8]) {
   })
 
   archive.record(Entry { time: 1010, event: :answered([Span(7, 8)]) })
-  archive.frames.add(frames)
+  archive.frames.add(archive.folder, frames)
 }
 
 test "a resume cuts off what was never counted, and adds to the rest" {

@@ -9,6 +9,7 @@ import tasks
 import ./archive { Archive }
 import ./catalog { Catalog }
 import ./ground { Ground, Records }
+import ./guarded_file { Tampered }
 import ./history { History }
 import ./inventory { Inventory }
 import ./link
@@ -47,7 +48,7 @@ claim never uses files except [
   io.Folder.lock,
   io.Folder.save,
   io.Folder.open_to_write,
-  io.File.add,
+  io.File.write_at,
   io.File.resize,
   io.File.sync,
 ]
@@ -70,47 +71,64 @@ fn report_error(exit_code: u8, message: Str) -> u8 {
   io.report(exit_code, "flyby: {system.unquoted_line(message)}")
 }
 
-fn play_until_signal(playback: Playback) -> u8 {
-  (exit_code, received) = sockets.until_signal([:int, :term, :hup], 30s, () => {
-    playback.run() catch e {
-      // A signal also makes file calls fail, which isn't the disk's fault.
-      return report_error(
-        1,
-        if tasks.is_canceled() {
-          "the playback was interrupted"
-        } else {
-          "the playback stopped: {e}"
-        },
-      )
-    }
+fn play(playback: Playback) -> u8 {
+  playback.run() catch e {
+    if e is Tampered(_) { return 1 }  // The checks before the catalog say which files.
 
-    0
-  })
+    // A signal also makes file calls fail, which isn't the disk's fault.
+    return report_error(
+      1,
+      if tasks.is_canceled() {
+        "the playback was interrupted"
+      } else {
+        "the playback stopped: {e}"
+      },
+    )
+  }
 
-  if received is some(signal) { Signals.exit_with_signal(signal) }
-  exit_code
+  0
 }
 
-// A playback that stops early still gets a catalog, and one that can't be saved is still printed.
+spec fn is_checked_since_cataloging() -> Bool {
+  Records.catalog returned _
+    and after Records.catalog(_) returned _ { Archive.check_frames returned _ }
+}
+
+// A playback that stops early still gets a catalog, unless its packets are in doubt. One that can't
+// be saved is still printed.
 fn play_and_catalog(playback: Playback) -> u8 {
   // What's saved and printed is the ground's catalog, as it stands once the playback is over.
   claim before Records.new(mission, past) {
     identical(mission, playback.mission) and identical(past, playback.past)
   }
 
-  claim before Records.catalog(_) { play_until_signal returned _ }
+  claim before Records.catalog(_) { play returned _ }
   claim before Archive.save_catalog(_, saved) {
     last Records.catalog returned made and made == saved
   }
 
   claim before Catalog.summary(shown) { last Records.catalog returned made and made == shown }
   claim any Catalog.summary(_) returned text { io.write_stdout(text) called }
-  claim Archive.save_catalog called
+
+  // There's a catalog just if packets.bin passes a check that comes after it was made.
+  claim (Archive.save_catalog called) == is_checked_since_cataloging()
+  claim before Archive.save_catalog(_, _) { is_checked_since_cataloging() }
+  claim before Catalog.summary(_) { is_checked_since_cataloging() }
 
   with Ground = Records(playback.mission, playback.past) {
-    var exit_code = play_until_signal(playback)
+    ((played, catalog), received) =
+      sockets.until_signal([:int, :term, :hup], 30s, () => (play(playback), Ground.catalog()))
+
+    // A file that's in doubt ends the run with 1, even after a signal.
+    var exit_code = played, ending_signal = received
+    playback.archive.check_journal() catch e {
+      (exit_code, ending_signal) = (report_error(1, "{e}"), none)
+    }
+
+    playback.archive.check_frames() catch e { return report_error(1, "there's no catalog: {e}") }
+    if ending_signal is some(signal) { Signals.exit_with_signal(signal) }
+
     is_paused = exit_code == 0 and playback.stop_time() < playback.mission.end()
-    catalog = Ground.catalog()
     playback.archive.save_catalog(catalog) catch e { exit_code = report_error(1, "{e}") }
     {
       io.write_stdout(catalog.summary())
@@ -139,7 +157,7 @@ fn main() -> u8 {
       (Archive.create(folder, mission), History([]))
     }
   } catch e {
-    return report_error(2, "{e}")
+    return report_error(if e is Tampered(_) { 1 } else { 2 }, "{e}")
   }
 
   playback = Playback {

@@ -107,6 +107,8 @@ fn Playback.send_requests(self, index: Size) -> List<Request> {
       and recorded == booked
   }
 
+  claim before Link.send_up(_, _) { is_checked_since_recording() }
+
   // No request is left unsent.
   claim if succeeds {
     last Ground.book returned booked and Link.send_up.calls.size == booked.size and result == booked
@@ -114,8 +116,13 @@ fn Playback.send_requests(self, index: Size) -> List<Request> {
 
   requests = Ground.book(index, MissionClock.now())
   @record(:requested(requests))
+  @check_files()
   for request in requests {
     link.send(:play(request.packets, @mission.periods[index], request.first_slot))
+  }
+
+  // Printing may wait, so it doesn't come between the check and a request.
+  for request in requests {
     @report(index, "requested {request.packets}, due {time_text(request.due)}")
   }
 
@@ -142,12 +149,29 @@ fn Playback.end_period(self, index: Size) {
       and recorded == added
   }
 
+  claim before Link.send_up(_, _) { is_checked_since_recording() }
+
   blocks = Ground.erasable_blocks()
   @record(:period_ended(Ground.note_order(blocks)))
   if not blocks.is_empty() {
+    @check_files()
     link.send(:erase(blocks))
     @report(index, "ordered erasure of blocks {runs_text(runs(blocks))}")
   }
+}
+
+// Both files have passed their checks, and nothing has been recorded or printed since.
+spec fn is_checked_since_recording() -> Bool {
+  Playback.report never called
+    and after Archive.record(_, _) returned _ {
+      Archive.check_frames returned _ and Archive.check_journal returned _
+    }
+}
+
+// Recording waits for the disk, and a file may be tampered with meanwhile.
+fn Playback.check_files(self) {
+  @archive.check_journal()
+  @archive.check_frames()
 }
 
 spec fn has_arrived(packet: Packet) -> Bool {
