@@ -1170,3 +1170,25 @@ test "a signal brings no catalog of packets that were lost" with scenarios {
     expect_stopped_by(name, result_of(process))
   })
 }
+
+test "a resume that can't open packets.bin leaves the folder as it was" with scenarios {
+  with_tool(() => {
+    _ = run_command("mission.json out --until 1h")
+    from_outside(() => {
+      io.remove("out/packets.bin")
+      io.make_folders("out/packets.bin")
+    })
+
+    expect_refusal("mission.json out --resume", "packets.bin")
+  })
+}
+
+test "a resume whose disk fails once it has begun to write exits with 1, and catalogs what it has"
+    with scenarios {
+  with_tool(() => {
+    _ = run_command("mission.json out --until 5h")
+    set_disk_fault(each(scenarios.DiskFault.full, :error, :error_after(1), :error_after(2)))
+    run = run_command("mission.json out --resume")
+    expect run.exit_code == 1 and run.stdout.ends_with("0 complete, 1 partial, 1 unretrieved\n")
+  })
+}
