@@ -1149,7 +1149,7 @@ test "harm to a file is noticed between any two file operations" with scenarios 
 
     // Until the resume has written and opened its journal, harm to that may pass for a crash's.
     is_under_way = past.entries.last()?.event is not some(:run_ended)
-    if not is_under_way or past.time() == 5 * 3600 { return }
+    if not is_under_way or (name == "journal" and past.time() == 5 * 3600) { return }
 
     // A byte that's added just before the run's own write is written over.
     if harm is :lengthened and run.exit_code == 0 { return }
@@ -1190,5 +1190,40 @@ test "a resume whose disk fails once it has begun to write exits with 1, and cat
     set_disk_fault(each(scenarios.DiskFault.full, :error, :error_after(1), :error_after(2)))
     run = run_command("mission.json out --resume")
     expect run.exit_code == 1 and run.stdout.ends_with("0 complete, 1 partial, 1 unretrieved\n")
+  })
+}
+
+type Start = paused | crashed | crashed_without_frames
+
+fn Start.leave(self) {
+  _ = run_command("mission.json out --until 5h")
+  entries = journal.parse(read_file_bytes("out/journal") else panic("a pause leaves it"))
+  match self {
+    :paused => {}
+    :crashed => write_file("out/journal", journal.text_of(entries[..3]) + "torn")
+    :crashed_without_frames => {
+      write_file("out/journal", journal.text_of(entries[..1]))
+      remove_file("out/packets.bin")
+    }
+  }
+}
+
+fn whole_disk() -> Map<Text, List<u8>> { main_host().edit_disk(disk => copy disk.files) }
+
+test "whichever file call fails, a resume that exits with 2 has changed nothing" with scenarios {
+  (start, call) = (each(Start.all), each(0..file_operations))
+  with_tool(() => {
+    _ = run_command("mission.json whole")
+    start.leave()
+    before = whole_disk()
+    main_host().edit_disk(disk => { disk.failing_calls = [call] })
+    run = run_command("mission.json out --resume")
+    is_unused = not main_host().edit_disk(disk => replace(edit disk.failing_calls, [])).is_empty()
+    expect is_unused or call < file_operations - 1
+
+    expect run.exit_code is 0 | 1 | 2
+    expect run.exit_code != 2 or (whole_disk() == before and run.stdout == "")
+    expect_output("mission.json out --resume", small_summary)
+    expect results_in("out") == results_in("whole")
   })
 }
