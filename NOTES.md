@@ -20,7 +20,7 @@ These hold across all the runs of a playback, whatever was edited between them.
 6. However often and however a playback is stopped, resuming it with the same mission ends with the
    same packets.bin and catalog.json, byte for byte, as one unbroken run.
 7. No resume loses an archived packet, stores one twice, or forgets a command that left.
-8. A resume that's refused leaves the folder as it was.
+8. A resume that exits with 2 leaves the folder as it was.
 9. No listening time is spent for the sake of an observation once it's discarded, beyond the
    requests that have already left.
 10. Discarding takes nothing out of packets.bin.

@@ -11,7 +11,12 @@ import ./packets { Packet, frame_overhead, intact_packet }
 import ./spans { total_size }
 
 // The folder is kept open, since its path may come to lead to another playback's.
-pub type Archive { folder: io.Folder, frames: GuardedFile, journal: GuardedFile, lock: io.Lock }
+pub type Archive {
+  folder: io.Folder,
+  lock: io.Lock,
+  frames: GuardedFile? = none,  // Both are there once `begin_run` has succeeded.
+  journal: GuardedFile? = none,
+}
 
 const catalog_name = "catalog.json"
 const frames_name = "packets.bin"
@@ -36,24 +41,24 @@ pub fn Archive.create(path: Path, mission: Mission) -> Archive {
     if folder.exists(name) { fail folder.error(name, :exists) }
   }
 
-  begin_run(folder, lock, none, History([]), mission)
+  var archive = Archive { folder, lock }
+  archive.begin_run(History([]), mission)
+  archive
 }
 
-// Opens the folder's playback, to carry on with this mission.
+// Opens the folder's playback, if it can carry on with this mission. `begin_run` has to come next.
 pub fn Archive.resume(path: Path, mission: Mission, until: Seconds?) -> (Archive, History) {
-  // Nothing is written unless the plan and the archived packets have passed their checks.
+  // It writes nothing, so the folder of a resume that's refused is as it was.
   claim never uses files except [
     files.read,
     io.Folder.open_to_edit,
     io.Folder.lock,
     GuardedFile.open,
-    begin_run,
   ]
-  claim before begin_run(_, _, _, past, plan) {
-    identical(plan, mission)
-      and History.check_plan(past, mission, until) returned _
-      and check_archived(_, past, mission.recorder) returned _
-      and check_uncounted(_, past, mission) returned _
+  claim if succeeds {
+    History.check_plan(result.1, mission, until) returned _
+      and check_archived(_, result.1, mission.recorder) returned _
+      and check_uncounted(_, result.1, mission) returned _
   }
 
   if not io.exists("{path}/{journal_name}") { fail nothing_to_resume }
@@ -70,8 +75,7 @@ pub fn Archive.resume(path: Path, mission: Mission, until: Seconds?) -> (Archive
   past.check_plan(mission, until)
   check_archived(frames, past, mission.recorder)
   check_uncounted(size, past, mission)
-  record.check(folder)
-  (begin_run(folder, lock, frames, past, mission), past)
+  (Archive { folder, lock, frames, journal: record }, past)
 }
 
 fn open_existing(folder: io.Folder, name: Str) -> GuardedFile? {
@@ -121,41 +125,45 @@ fn check_uncounted(size: Int, past: History, mission: Mission) {
   }
 }
 
-fn begin_run(
-  take folder: io.Folder,
-  take lock: io.Lock,
-  take stored: GuardedFile?,
-  past: History,
-  mission: Mission,
-) -> Archive {
-  // The journal is written afresh, since its last line may be torn or not yet on the disk. It comes
-  // before packets.bin, or a crash could leave a used folder with nothing to resume.
+// Makes a run's first writes. If it fails, nothing may be recorded or stored.
+pub fn Archive.begin_run(edit self, past: History, mission: Mission) {
+  // All that it cuts off is what the journal doesn't count.
+  claim before GuardedFile.cut_to(_, _, size) { size == counted_size(past, mission.recorder) }
+
   began = Entry { time: past.time(), event: :run_began(Terms(mission)) }
   text = journal.text_of(past.entries + [began])
-  folder.save(journal_name, text)
-  record = GuardedFile.open(folder, journal_name, text.size)
+  @check_frames()
+  @check_journal()
 
-  frames = stored else {
-    _ = folder.open_to_write(frames_name)
-    GuardedFile.open(folder, frames_name, 0)
+  // The journal is written afresh, since its last line may be torn or not yet on the disk. It comes
+  // before packets.bin, or a crash could leave a used folder with nothing to resume.
+  @journal = none
+  @folder.save(journal_name, text)
+  @journal = GuardedFile.open(@folder, journal_name, text.size)
+  if @frames is none {
+    _ = @folder.open_to_write(frames_name)
+    @frames = GuardedFile.open(@folder, frames_name, 0)
   }
 
   // Any further frames were never counted. Their answer is still awaited, and brings them again.
-  frames.cut_to(folder, counted_size(past, mission.recorder))
-  Archive { folder, frames, journal: record, lock }
+  begun(@frames).cut_to(@folder, counted_size(past, mission.recorder))
+}
+
+fn begun(file: GuardedFile?) -> read GuardedFile {
+  file else panic("`begin_run` has made both files")
 }
 
 // These two fail if something else has shortened, lengthened, removed or replaced the file.
 pub fn Archive.check_frames(self) {
-  claim if succeeds { GuardedFile.check(@frames, @folder) returned _ }
+  claim if succeeds and @frames is some(file) { GuardedFile.check(file, @folder) returned _ }
 
-  @frames.check(@folder)
+  if @frames is some(file) { file.check(@folder) }
 }
 
 pub fn Archive.check_journal(self) {
-  claim if succeeds { GuardedFile.check(@journal, @folder) returned _ }
+  claim if succeeds and @journal is some(file) { GuardedFile.check(file, @folder) returned _ }
 
-  @journal.check(@folder)
+  if @journal is some(file) { file.check(@folder) }
 }
 
 // Once this returns, the entry survives a power cut. If it fails, nothing more may be recorded.
@@ -163,13 +171,17 @@ pub fn Archive.record(self, entry: Entry) {
   claim if succeeds { GuardedFile.add returned _ }
   claim GuardedFile.add.calls.size <= 1
   claim before GuardedFile.add(file, _, bytes) {
-    identical(file, @journal) and last Entry.line(entry, _) returned line and bytes == line.bytes
+    @journal is some(own)
+      and identical(file, own)
+      and last Entry.line(entry, _) returned line
+      and bytes == line.bytes
   }
 
   claim never uses files except [files.read, GuardedFile.add]
 
   @check_frames()
-  @journal.add(@folder, entry.line(@journal.size()))
+  file = begun(@journal)
+  file.add(@folder, entry.line(file.size()))
 }
 
 // Once this returns, the packets survive a power cut. If it fails, the file may end in part of a
@@ -179,13 +191,15 @@ pub fn Archive.store(self, batch: [Packet]) {
   claim if succeeds { GuardedFile.add returned _ }
   claim GuardedFile.add.calls.size <= 1
   claim before GuardedFile.add(file, _, bytes) {
-    identical(file, @frames) and bytes == batch.flat_map(packet => packet.frame())
+    @frames is some(own)
+      and identical(file, own)
+      and bytes == batch.flat_map(packet => packet.frame())
   }
 
   claim never uses files except [files.read, GuardedFile.add]
 
   @check_journal()
-  @frames.add(@folder, batch.flat_map(packet => packet.frame()))
+  begun(@frames).add(@folder, batch.flat_map(packet => packet.frame()))
 }
 
 pub fn Archive.save_catalog(self, catalog: Catalog) {

@@ -50,7 +50,7 @@ fn stop_with(frames: [u8]) {
   })
 
   archive.record(Entry { time: 1010, event: :answered([Span(7, 8)]) })
-  archive.frames.add(archive.folder, frames)
+  begun(archive.frames).add(archive.folder, frames)
 }
 
 test "a resume cuts off what was never counted, and adds to the rest" {
@@ -58,7 +58,8 @@ test "a resume cuts off what was never counted, and adds to the rest" {
   stop_with(first.frame() + tail)
   io.save("out/journal", io.read("out/journal") + "12ab".bytes)
 
-  (archive, past) = Archive.resume("out", sample, none)
+  var (archive, past) = Archive.resume("out", sample, none)
+  archive.begin_run(past, sample)
   expect past.time() == 1010 and past.archived() == [Span(7, 8)]
   expect Archive.resume("out", sample, none) fails InUse {}
 
@@ -87,6 +88,7 @@ test "packets.bin may be missing only if nothing was archived" {
 
   _ = Archive.create("new", sample)
   io.remove("new/packets.bin")
-  _ = Archive.resume("new", sample, none)
+  var (archive, past) = Archive.resume("new", sample, none)
+  archive.begin_run(past, sample)
   expect io.read("new/packets.bin") == []
 }

@@ -26,6 +26,7 @@ claim never uses Playback.send_requests except [Playback.run_period]
 claim never uses Playback.end_period except [Playback.run_period]
 claim never uses Inventory.mark_archived except [Playback.archive_arrivals]
 claim never uses Inventory.mark_all_archived except [Records.new]
+claim never uses Archive.begin_run except [Archive.create, play]
 claim never uses Archive.record except [Playback.run]
 claim never uses Archive.store except [Playback.archive_arrivals]
 claim never uses Archive.save_catalog except [play_and_catalog]
@@ -34,6 +35,7 @@ claim never uses files except [
   files.read,
   Archive.create,
   Archive.resume,
+  Archive.begin_run,
   Archive.record,
   Archive.store,
   Archive.save_catalog,
@@ -71,8 +73,11 @@ fn report_error(exit_code: u8, message: Str) -> u8 {
   io.report(exit_code, "flyby: {system.unquoted_line(message)}")
 }
 
-fn play(playback: Playback) -> u8 {
-  playback.run() catch e {
+fn play(edit playback: Playback, is_resume: Bool) -> u8 {
+  {
+    if is_resume { playback.archive.begin_run(playback.past, playback.mission) }
+    playback.run()
+  } catch e {
     if e is Tampered(_) { return 1 }  // The checks before the catalog say which files.
 
     // A signal also makes file calls fail, which isn't the disk's fault.
@@ -96,7 +101,7 @@ spec fn is_checked_since_cataloging() -> Bool {
 
 // A playback that stops early still gets a catalog, unless its packets are in doubt. One that can't
 // be saved is still printed.
-fn play_and_catalog(playback: Playback) -> u8 {
+fn play_and_catalog(take playback: Playback, is_resume: Bool) -> u8 {
   // What's saved and printed is the ground's catalog, as it stands once the playback is over.
   claim before Records.new(mission, past) {
     identical(mission, playback.mission) and identical(past, playback.past)
@@ -116,8 +121,11 @@ fn play_and_catalog(playback: Playback) -> u8 {
   claim before Catalog.summary(_) { is_checked_since_cataloging() }
 
   with Ground = Records(playback.mission, playback.past) {
-    ((played, catalog), received) =
-      sockets.until_signal([:int, :term, :hup], 30s, () => (play(playback), Ground.catalog()))
+    ((played, catalog), received) = sockets.until_signal(
+      [:int, :term, :hup],
+      30s,
+      () => (play(edit playback, is_resume), Ground.catalog()),
+    )
 
     // A file that's in doubt ends the run with 1, even after a signal.
     var exit_code = played, ending_signal = received
@@ -146,6 +154,16 @@ fn play_and_catalog(playback: Playback) -> u8 {
 fn main() -> u8 {
   claim io.Folder.open_to_edit.calls.size <= 1
 
+  // A resume writes only once it has passed its checks, and then it doesn't exit with 2.
+  claim before Archive.begin_run(_, past, mission) {
+    Archive.create called
+      or any Archive.resume(_, checked, _) returned opened {
+        identical(opened.1, past) and identical(checked, mission)
+      }
+  }
+
+  claim if result == 2 { play_and_catalog never called }
+
   options = cli.read<Options>("flyby") catch e { return cli.report(e) }
   source = io.read(options.mission.path()) catch e { return report_error(2, "{e}") }
   mission = mission_file.parse(source) catch e { return report_error(2, e.reason) }
@@ -169,5 +187,5 @@ fn main() -> u8 {
     shows_timeline: options.timeline,
   }
 
-  play_and_catalog(playback)
+  play_and_catalog(playback, options.resume)
 }

@@ -298,7 +298,9 @@ data Outcome { timeline: Text, catalog: Catalog }
 // Runs the folder's playback, and starts one if there's none.
 fn fly_until(mission: Mission, folder: Path, until: Seconds?) -> Outcome {
   (archive, past) = if io.exists(folder) {
-    Archive.resume(folder, mission, until)
+    var (resumed, earlier) = Archive.resume(folder, mission, until)
+    resumed.begin_run(earlier, mission)
+    (resumed, earlier)
   } else {
     (Archive.create(folder, mission), History([]))
   }
