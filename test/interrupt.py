@@ -1,6 +1,6 @@
 #!/usr/bin/env python3
 """Signals playbacks in the middle of a long plan. Each has to end within five seconds, with its
-table and its catalog."""
+table and its catalog, and leave the plan for a resume to make."""
 import json
 import os
 import signal
@@ -63,6 +63,12 @@ def interrupt(name, mission, kind):
     assert len(catalog["observations"]) == len(mission["observations"]), name
     assert catalog["calibrations"][0]["status"] == "partial", name
 
+    # With just a few of the observations, the plan is quick.
+    with open(f"{name}.json", "w") as file:
+        json.dump({**mission, "observations": mission["observations"][:3]}, file)
+    resumed = subprocess.check_output([*command, "--resume"], text=True)
+    assert resumed.startswith(" 24h00m00s  period 2  requested"), name
+
 
 def is_planning_again(folder):
     with open(f"{folder}/journal") as file:
@@ -77,3 +83,10 @@ signal.signal(signal.SIGALRM, too_late)
 signal.signal(signal.SIGINT, signal.default_int_handler)  # So that the program doesn't ignore it.
 
 interrupt("shared", mission_with(100_000, calibrated(20_000)), signal.SIGTERM)
+
+# Nor may the catalog take time for each packet of each observation, whatever they share.
+nested = [{**one, "first": one["first"] // 2 + 200_000, "last": 999_999} for one in calibrated(20_000)]
+interrupt("nested", mission_with(200_000, nested), signal.SIGINT)
+
+spoiled = [{**one, "discard": n % 2 == 1} for n, one in enumerate(calibrated(20_000))]
+interrupt("spoiled", mission_with(1_000_000, spoiled), signal.SIGTERM)
