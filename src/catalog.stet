@@ -3,7 +3,7 @@ import json { Json }
 import unicode
 import ./inventory { Inventory, is_missing }
 import ./mission { Mission, Observation }
-import ./spans { Span }
+import ./spans { Span, are_apart, covers, within }
 
 pub type Status = complete | partial | unretrieved | discarded
 
@@ -42,33 +42,70 @@ spec fn is_status_of(status: Status, observation: Observation, inventory: Invent
     and (status is :unretrieved) == has_none(inventory, observation.packets)
 }
 
-fn status_of(observation: Observation, inventory: Inventory) -> Status {
-  claim is_status_of(result, observation, inventory)
-
-  if observation.is_discarded { return :discarded }
-  states = inventory.states[observation.packets.start..observation.packets.end]
-  missing = states.count(state => state.is_missing)
-  if missing == states.size { return :unretrieved }
-  is_calibrated =
-    observation.calibrations.all(calibration => inventory.gaps(calibration.packets).is_empty())
-  if is_calibrated and missing == 0 { :complete } else { :partial }
+// `missing` agrees with the inventory about each of these packets.
+spec fn tells_of(packets: Span, missing: [Span], inventory: Inventory) -> Bool {
+  every packet in packets.start..packets.end {
+    inventory.states.get(packet)?.is_missing == covers(missing, packet)
+  }
 }
 
-fn entry_for(observation: Observation, inventory: Inventory) -> Entry {
-  claim result.name == observation.name
-  claim is_status_of(result.status, observation, inventory)
+spec fn tells_all_of(observation: Observation, missing: [Span], inventory: Inventory) -> Bool {
+  tells_of(observation.packets, missing, inventory)
+    and every calibration in observation.calibrations {
+      tells_of(calibration.packets, missing, inventory)
+    }
+}
 
-  gaps = inventory.gaps(observation.packets)
+fn status_of(observation: Observation, missing: [Span]) -> Status {
+  proved require are_apart(missing)
+  claim every inventory: Inventory {
+    if tells_all_of(observation, missing, inventory) {
+      is_status_of(result, observation, inventory)
+    }
+  }
+
+  if observation.is_discarded { return :discarded }
+  if observation.packets.without(missing).is_empty() { return :unretrieved }
+  is_calibrated =
+    observation.calibrations.all(calibration => not calibration.packets.overlaps_any(missing))
+  if is_calibrated and not observation.packets.overlaps_any(missing) { :complete } else { :partial }
+}
+
+fn entry_for(observation: Observation, missing: [Span]) -> Entry {
+  proved require are_apart(missing)
+  claim result.name == observation.name
+  claim every inventory: Inventory {
+    if tells_all_of(observation, missing, inventory) {
+      is_status_of(result.status, observation, inventory)
+    }
+  }
+
+  gaps = within([observation.packets], missing)
   Entry {
     name: observation.name,
-    status: status_of(observation, inventory),
+    status: status_of(observation, missing),
     packets: observation.packets.size(),
     archived: observation.packets.size() - spans.total_size(gaps),
     missing: gaps.map(gap => Gap { first: gap.start, last: gap.end - 1 }),
     incomplete_calibrations: observation.calibrations
-      .filter(calibration => not inventory.gaps(calibration.packets).is_empty())
+      .filter(calibration => calibration.packets.overlaps_any(missing))
       .map(calibration => calibration.name),
   }
+}
+
+// A signal leaves only seconds for the catalog, so the inventory is read just once.
+fn missing_packets(mission: Mission, inventory: Inventory) -> List<Span> {
+  claim are_apart(result)
+  claim every one in mission.observations { tells_all_of(one, result, inventory) }
+  claim every one in mission.calibrations { tells_of(one.packets, result, inventory) }
+
+  used =
+    mission.observations.flat_map(one => one.calibrations.map(calibration => calibration.packets))
+  inventory.all_gaps(
+    mission.observations.map(one => one.packets)
+      + mission.calibrations.map(one => one.packets)
+      + used
+  )
 }
 
 pub fn Catalog.new(mission: Mission, inventory: Inventory) -> Catalog {
@@ -87,8 +124,9 @@ pub fn Catalog.new(mission: Mission, inventory: Inventory) -> Catalog {
       and (entry.status is :unretrieved) == has_none(inventory, calibration.packets)
   }
 
+  missing = missing_packets(mission, inventory)
   Catalog {
-    observations: mission.observations.map(observation => entry_for(observation, inventory)),
+    observations: mission.observations.map(observation => entry_for(observation, missing)),
     // A calibration is listed like an observation that needs no calibration of its own.
     calibrations: mission.calibrations.map(calibration => {
       alone = Observation {
@@ -98,7 +136,7 @@ pub fn Catalog.new(mission: Mission, inventory: Inventory) -> Catalog {
         calibrations: [],
       }
 
-      entry_for(alone, inventory)
+      entry_for(alone, missing)
     }),
   }
 }

@@ -1,7 +1,7 @@
 // Keeps track of the listed packets that aren't in the archive yet, and so of which blocks of the
 // recorder may be erased.
 import ./mission { Mission, Observation, PacketCount }
-import ./spans { Span, covers }
+import ./spans { Span, are_apart, covers }
 
 // A listed packet that isn't archived is awaited, unless only discarded observations list it.
 pub table State | is_missing: Bool {
@@ -131,12 +131,29 @@ pub fn Inventory.gaps(self, span: Span) -> List<Span> {
     covers(result, packet) == (span.has(packet) and is_missing(self, packet))
   }
 
+  claim span.end <= @states.size
+
   var gaps = List<Span>()
   for packet in span.start..span.end {
     if @states[packet].is_missing { spans.append(edit gaps, Span(packet, packet + 1)) }
   }
 
   gaps
+}
+
+// Returns the runs of missing packets in all of `parts`. It looks at each packet once, however many
+// of them share it.
+pub fn Inventory.all_gaps(self, parts: [Span]) -> List<Span> {
+  claim are_apart(result)
+  claim every packet: Int {
+    covers(result, packet) == (covers(parts, packet) and is_missing(self, packet))
+  }
+
+  claim every packet: Int {
+    if covers(parts, packet) { packet < @states.size }
+  }
+
+  spans.joined(spans.joined(parts).flat_map(span => @gaps(span)))
 }
 
 // Returns every block that holds listed packets and awaits none, even if it's already been erased.
