@@ -4,16 +4,17 @@ import ./history { History, was_archived }
 import ./inventory {
   Inventory, State, flags_listed_blocks, is_in_discarded, is_listed, is_wanted, needs,
 }
-import ./ledger { Ledger, Request, is_in_time }
+import ./ledger { Ledger, Request, can_book, is_in_time }
 import ./mission { Mission, Seconds }
 import ./packets { Packet }
 import ./planner
 import ./spans { Span, are_apart, covers, max_packets }
 
+// The first three are frozen so that a snapshot can share them, and needn't copy them.
 pub type Records {
-  mission: Mission,
-  inventory: Inventory,
-  ledger: Ledger,
+  mission: Frozen<Mission>,
+  inventory: Frozen<Inventory>,
+  ledger: Frozen<Ledger>,
   last_order: List<Span> = [],  // The blocks of this run's latest erase order.
   earlier: ProofOnly<List<Span>>,  // What the earlier runs archived.
   archived: ProofOnly<List<Packet>> = proof_only([]),  // Every batch that this run has stored.
@@ -39,7 +40,21 @@ spec fn is_stored(number: Int, earlier: [Span], archived: [Packet]) -> Bool {
   covers(earlier, number) or any packet in archived { packet.number == number }
 }
 
+// What a plan is made from. Nothing can interrupt one of the ground's own methods, so the planner
+// works on this instead.
+pub type Snapshot { mission: Frozen<Mission>, inventory: Frozen<Inventory>, ledger: Frozen<Ledger> }
+  claim @ledger.periods == @mission.periods
+
+// Returns the ranges to request for the period with this index.
+pub fn Snapshot.plan(self, index: Size, now: Seconds) -> List<Span> {
+  claim can_book(@ledger, index, result, now)
+  claim last planner.plan returned ranges and ranges == result
+
+  planner.plan(@mission, index, now, @inventory, @ledger)
+}
+
 pub shared port Ground = Records {
+  snapshot,
   book,
   is_awaited,
   mark_archived,
@@ -55,7 +70,12 @@ pub fn Records.new(mission: Mission, past: History) -> Records {
   earlier = past.archived()
   var inventory = Inventory(mission)
   inventory.mark_all_archived(earlier)
-  Records { mission, inventory, ledger: rebooked(mission, past), earlier: proof_only(earlier) }
+  Records {
+    mission: Frozen.of(mission),
+    inventory: Frozen.of(inventory),
+    ledger: Frozen.of(rebooked(mission, past)),
+    earlier: proof_only(earlier),
+  }
 }
 
 // Periods that have ended are left out, since all their answers were due by the standing time.
@@ -83,18 +103,25 @@ fn rebooked(mission: Mission, past: History) -> Ledger {
   booked
 }
 
-// Plans the period with this index, and books its requests.
-fn Records.book(edit self, index: Size, now: Seconds) -> List<Request> {
-  // Whatever has been booked or archived so far, the ledger accepts a plan that's made in time.
-  claim if is_in_time(old @ledger, index, now) { Ledger.book_all never failed }
+fn Records.snapshot(self) -> Snapshot {
+  claim identical(result, Snapshot { mission: @mission, inventory: @inventory, ledger: @ledger })
+
+  Snapshot { mission: @mission, inventory: @inventory, ledger: @ledger }
+}
+
+// Books a request for each range of a plan, in the period with this index.
+fn Records.book(edit self, index: Size, ranges: [Span], now: Seconds) -> List<Request> {
+  // The ledger accepts a plan that's made in time, from a snapshot of the ledger as it is.
+  claim if is_in_time(old @ledger, index, now) and can_book(old @ledger, index, ranges, now) {
+    Ledger.book_all never failed
+  }
 
   claim @ledger.requests == old @ledger.requests + result
   claim every request in result { request.period == index and request.sent == now }
-  claim last planner.plan returned ranges and result.map(request => request.packets) == ranges
+  claim result.map(request => request.packets) == ranges
 
-  ranges = planner.plan(@mission, index, now, @inventory, @ledger)
-  @ledger.book_all(index, ranges, now) catch refusal {
-    panic("a period's uplink is on time: {refusal}")
+  @ledger.edit_value(booked => booked.book_all(index, ranges, now)) catch refusal {
+    panic("mission time stands still from a period's uplink until its plan is booked: {refusal}")
   }
 }
 
@@ -115,7 +142,7 @@ fn Records.mark_archived(edit self, batch: [Packet]) {
       == if batch.any(packet => packet.number == number) { State.archived } else { earlier }
   }
 
-  for packet in batch { @inventory.mark_archived(packet.number) }
+  @inventory.edit_value(stock => for packet in batch { stock.mark_archived(packet.number) })
   @archived = proof_only(@archived + batch)
 }
 

@@ -17,11 +17,13 @@ import ./mission { time_text }
 import ./mission_clock { Speed }
 import ./mission_file { Time }
 import ./playback { Playback }
+import ./planner
 
 // Nothing gets around the claims on these functions.
 claim never uses link.send except [Playback.send_requests, Playback.end_period]
 claim never uses link.Space.send_up except [Playback.send_requests, Playback.end_period]
 claim never uses Records.book except [Playback.send_requests]
+claim never uses planner.plan except [playback.plan]
 claim never uses Playback.send_requests except [Playback.run_period]
 claim never uses Playback.end_period except [Playback.run_period]
 claim never uses Inventory.mark_archived except [Playback.archive_arrivals]

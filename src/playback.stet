@@ -9,9 +9,9 @@ import ./journal { Entry, Event }
 import ./ledger { Request }
 import ./link { Link, Space }
 import ./mission { Mission, Seconds, time_text }
-import ./mission_clock { Alarms, MissionClock, Speed, keep_time, sleep_until }
+import ./mission_clock { Alarms, Interrupted, MissionClock, Speed, keep_time, sleep_until }
 import ./packets { Packet, intact_packet }
-import ./spans { covers, runs, runs_text }
+import ./spans { Span, covers, runs, runs_text }
 
 pub data Playback {
   mission: Mission,
@@ -47,13 +47,18 @@ pub fn Playback.run(self) {
   @archive.record(Entry { time: @stop_time(), event: :run_ended })
 }
 
-// A signal doesn't interrupt a step, so that what the journal has, the timeline has too.
+// A signal interrupts a plan, but no other step, so that what the journal has, the timeline has
+// too.
 fn Playback.run_period(self, index: Size) {
   // The period's requests leave in just one of the playback's runs.
   spec was_sent = index < @past.requests.size
   claim Playback.send_requests.calls.size <= 1 and Playback.end_period.calls.size <= 1
-  claim before Playback.send_requests(_, sent_index) { sent_index == index and not was_sent }
-  claim before Playback.send_requests(_, _) { sleep_until.calls.size == 1 }
+  claim before Playback.send_requests(_, sent_index, _) { sent_index == index and not was_sent }
+  claim before Playback.send_requests(_, _, _) { sleep_until.calls.size == 1 }
+  claim before Playback.send_requests(_, _, ranges) {
+    last plan(index) returned planned and planned == ranges
+  }
+
   claim before Playback.end_period(_, _) { was_sent or Playback.send_requests returned _ }
   claim if succeeds { was_sent or Playback.send_requests returned _ }
 
@@ -64,7 +69,8 @@ fn Playback.run_period(self, index: Size) {
     in_flight
   } else {
     sleep_until(task, @mission.uplink_time(period))
-    as_cleanup(() => @send_requests(index))
+    ranges = plan(index)
+    as_cleanup(() => @send_requests(index, ranges))
   }
 
   for due_together in awaited.chunks_by(request => request.due) {
@@ -80,11 +86,21 @@ fn Playback.run_period(self, index: Size) {
   MissionClock.fall_asleep(task)
 }
 
-fn Playback.send_requests(self, index: Size) -> List<Request> {
+// A plan can take minutes, so it's made in time slices, between which a signal can stop it. Mission
+// time stands still meanwhile, so the snapshot stays true.
+fn plan(index: Size) -> List<Span> {
+  (snapshot, now) = (Ground.snapshot(), MissionClock.now())
+  tasks.isolated_yielding(tasks.Limits {}, forever, () => snapshot.plan(index, now)) catch stop {
+    if stop.reason is :canceled | :shutdown { fail Interrupted {} }
+    panic("the planner was stopped: {stop}")
+  }
+}
+
+fn Playback.send_requests(self, index: Size, ranges: [Span]) -> List<Request> {
   // The period's requests are booked once, at the clock's time.
   claim Ground.book.calls.size <= 1
-  claim before Ground.book(booked_index, now) {
-    booked_index == index and last MissionClock.now returned now
+  claim before Ground.book(booked_index, booked_ranges, now) {
+    booked_index == index and booked_ranges == ranges and last MissionClock.now returned now
   }
 
   // The nth command is the nth request, with its own period and slots, and it leaves before the
@@ -114,7 +130,7 @@ fn Playback.send_requests(self, index: Size) -> List<Request> {
     last Ground.book returned booked and Link.send_up.calls.size == booked.size and result == booked
   }
 
-  requests = Ground.book(index, MissionClock.now())
+  requests = Ground.book(index, ranges, MissionClock.now())
   @record(:requested(requests))
   @check_files()
   for request in requests {

@@ -57,7 +57,7 @@ def interrupt(name, mission, kind):
             signal.alarm(0)
             run.kill()
 
-    assert "period 2" not in rest and rest.endswith(" unretrieved\n"), name
+    assert "period 2" not in rest and "\n0 complete, " in rest, name
     with open(f"{name}/catalog.json") as file:
         catalog = json.load(file)
     assert len(catalog["observations"]) == len(mission["observations"]), name
