@@ -127,6 +127,8 @@ fn check_uncounted(size: Int, past: History, mission: Mission) {
 
 // Makes a run's first writes. If it fails, nothing may be recorded or stored.
 pub fn Archive.begin_run(edit self, past: History, mission: Mission) {
+  claim if succeeds { @frames is not none and @journal is not none }
+
   // All that it cuts off is what the journal doesn't count.
   claim before GuardedFile.cut_to(_, _, size) { size == counted_size(past, mission.recorder) }
 

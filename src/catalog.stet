@@ -65,10 +65,29 @@ fn status_of(observation: Observation, missing: [Span]) -> Status {
   }
 
   if observation.is_discarded { return :discarded }
-  if observation.packets.without(missing).is_empty() { return :unretrieved }
-  is_calibrated =
-    observation.calibrations.all(calibration => not calibration.packets.overlaps_any(missing))
-  if is_calibrated and not observation.packets.overlaps_any(missing) { :complete } else { :partial }
+  if lacks_all(observation.packets, missing) { return :unretrieved }
+  is_calibrated = observation.calibrations.all(one => not lacks_any(one.packets, missing))
+  if is_calibrated and not lacks_any(observation.packets, missing) { :complete } else { :partial }
+}
+
+fn lacks_all(packets: Span, missing: [Span]) -> Bool {
+  proved require are_apart(missing)
+  claim result == every packet in packets.start..packets.end { covers(missing, packet) }
+
+  archived = packets.without(missing)
+  prove archived.is_empty() or covers(archived, archived[0].start)
+  archived.is_empty()
+}
+
+fn lacks_any(packets: Span, missing: [Span]) -> Bool {
+  proved require are_apart(missing)
+  claim result == any packet in packets.start..packets.end { covers(missing, packet) }
+
+  prove every gap in missing {
+    if gap.overlaps(packets) { covers(missing, max(gap.start, packets.start)) }
+  }
+
+  packets.overlaps_any(missing)
 }
 
 fn entry_for(observation: Observation, missing: [Span]) -> Entry {
@@ -88,7 +107,7 @@ fn entry_for(observation: Observation, missing: [Span]) -> Entry {
     archived: observation.packets.size() - spans.total_size(gaps),
     missing: gaps.map(gap => Gap { first: gap.start, last: gap.end - 1 }),
     incomplete_calibrations: observation.calibrations
-      .filter(calibration => calibration.packets.overlaps_any(missing))
+      .filter(calibration => lacks_any(calibration.packets, missing))
       .map(calibration => calibration.name),
   }
 }

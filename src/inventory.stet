@@ -135,6 +135,8 @@ pub fn Inventory.gaps(self, span: Span) -> List<Span> {
 
   var gaps = List<Span>()
   for packet in span.start..span.end {
+    invariant packet == span.start or packet <= @states.size
+
     if @states[packet].is_missing { spans.append(edit gaps, Span(packet, packet + 1)) }
   }
 

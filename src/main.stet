@@ -76,6 +76,10 @@ fn report_error(exit_code: u8, message: Str) -> u8 {
 }
 
 fn play(edit playback: Playback, is_resume: Bool) -> u8 {
+  claim before Archive.begin_run(_, past, mission) {
+    is_resume and identical(past, old playback.past) and identical(mission, old playback.mission)
+  }
+
   {
     if is_resume { playback.archive.begin_run(playback.past, playback.mission) }
     playback.run()
@@ -115,12 +119,13 @@ fn play_and_catalog(take playback: Playback, is_resume: Bool) -> u8 {
   }
 
   claim before Catalog.summary(shown) { last Records.catalog returned made and made == shown }
-  claim any Catalog.summary(_) returned text { io.write_stdout(text) called }
 
   // There's a catalog just if packets.bin passes a check that comes after it was made.
   claim (Archive.save_catalog called) == is_checked_since_cataloging()
   claim before Archive.save_catalog(_, _) { is_checked_since_cataloging() }
   claim before Catalog.summary(_) { is_checked_since_cataloging() }
+  claim not is_checked_since_cataloging()
+    or any Catalog.summary(_) returned text { io.write_stdout(text) called }
 
   with Ground = Records(playback.mission, playback.past) {
     ((played, catalog), received) = sockets.until_signal(
@@ -157,10 +162,10 @@ fn main() -> u8 {
   claim io.Folder.open_to_edit.calls.size <= 1
 
   // A resume writes only once it has passed its checks, and then it doesn't exit with 2.
-  claim before Archive.begin_run(_, past, mission) {
-    Archive.create called
+  claim before play_and_catalog(begun, is_resume) {
+    not is_resume
       or any Archive.resume(_, checked, _) returned opened {
-        identical(opened.1, past) and identical(checked, mission)
+        identical(opened.1, begun.past) and identical(checked, begun.mission)
       }
   }
 

@@ -3,7 +3,7 @@
 import io
 import tasks
 import ./archive { Archive }
-import ./ground { Ground }
+import ./ground { Ground, Snapshot }
 import ./history { History }
 import ./journal { Entry, Event }
 import ./ledger { Request }
@@ -89,6 +89,17 @@ fn Playback.run_period(self, index: Size) {
 // A plan can take minutes, so it's made in time slices, between which a signal can stop it. Mission
 // time stands still meanwhile, so the snapshot stays true.
 fn plan(index: Size) -> List<Span> {
+  claim before Snapshot.plan(snapshot, planned_index, now) {
+    planned_index == index
+      and last MissionClock.now returned now
+      and last Ground.snapshot returned latest
+      and identical(latest, snapshot)
+  }
+
+  claim if succeeds {
+    any Snapshot.plan(_, _, _) returned ranges { ranges == result }
+  }
+
   (snapshot, now) = (Ground.snapshot(), MissionClock.now())
   tasks.isolated_yielding(tasks.Limits {}, forever, () => snapshot.plan(index, now)) catch stop {
     if stop.reason is :canceled | :shutdown { fail Interrupted {} }
