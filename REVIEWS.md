@@ -1,5 +1,7 @@
 # Reviews
 
+The bugs below have since been fixed, and the owner has settled the questions.
+
 ## 2027-01-08, at dc37638
 
 Two bugs. Each needs a file in the folder to be harmed from outside. I found none without that.

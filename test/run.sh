@@ -51,3 +51,34 @@ grep -qx 'paused at 30h00m00s' paused.out
 "$PROGRAM" "$mission" stopped --resume > resumed.out
 cmp fast/packets.bin stopped/packets.bin
 cmp fast/catalog.json stopped/catalog.json
+
+# Pauses a playback in the folder $1, and resumes it too slowly for anything more to happen.
+start_slow_resume() {
+  "$PROGRAM" "$mission" "$1" --until 30h > /dev/null
+  rm "$1/catalog.json"
+  "$PROGRAM" "$mission" "$1" --resume --speed 1 > "$1.out" 2> "$1.err" &
+  pid=$!
+  for _ in $(seq 300); do
+    tail -n 1 "$1/journal" | grep -q run_began && break
+    sleep 0.1
+  done
+}
+
+# A run whose packets.bin is replaced, even by a copy, has no catalog.
+start_slow_resume replaced
+cp replaced/packets.bin copy.bin
+mv copy.bin replaced/packets.bin
+kill -TERM "$pid"
+expect_exit 1 wait "$pid"
+grep -q packets.bin replaced.err
+[ ! -s replaced.out ]
+[ ! -e replaced/catalog.json ]
+
+# One whose folder is moved saves its catalog there, and not under the old name.
+start_slow_resume moved
+mv moved aside
+mkdir moved
+kill -TERM "$pid"
+expect_exit 143 wait "$pid"
+grep -q '"complete"' aside/catalog.json
+rmdir moved
