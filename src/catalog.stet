@@ -74,9 +74,7 @@ fn lacks_all(packets: Span, missing: [Span]) -> Bool {
   proved require are_apart(missing)
   claim result == every packet in packets.start..packets.end { covers(missing, packet) }
 
-  archived = packets.without(missing)
-  prove archived.is_empty() or covers(archived, archived[0].start)
-  archived.is_empty()
+  packets.without(missing).is_empty()
 }
 
 fn lacks_any(packets: Span, missing: [Span]) -> Bool {
