@@ -133,11 +133,17 @@ pub fn Inventory.gaps(self, span: Span) -> List<Span> {
 
   claim span.end <= @states.size
 
-  var gaps = List<Span>()
-  for packet in span.start..span.end {
-    invariant packet == span.start or packet <= @states.size
+  states = @states[..span.end]
+  var gaps = List<Span>(), end = span.start
+  while states[end..].find_where(state => state.is_missing) is some(skipped) {
+    invariant span.start <= end <= span.end
+    invariant every packet: Int {
+      covers(gaps, packet) == (span.start <= packet < end and is_missing(self, packet))
+    }
 
-    if @states[packet].is_missing { spans.append(edit gaps, Span(packet, packet + 1)) }
+    start = end + skipped
+    end = start + (states[start..].find_where(state => not state.is_missing) else span.end - start)
+    gaps.push(Span(start, end))
   }
 
   gaps

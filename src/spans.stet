@@ -81,7 +81,9 @@ fn overlapping(sorted: [Span], span: Span) -> [Span] {
   claim every number in span.start..span.end { covers(result, number) == covers(sorted, number) }
 
   rest = sorted[sorted.partition_point(other => other.end <= span.start)..]
-  rest[..rest.partition_point(other => other.start < span.end)]
+
+  // Callers go through all that's found, and it's mostly one or two, so a scan beats a search.
+  rest[..(rest.find_where(other => other.start >= span.end) else rest.size)]
 }
 
 pub fn Span.overlaps_any(self, sorted: [Span]) -> Bool {
