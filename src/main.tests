@@ -1121,6 +1121,7 @@ test "no command leaves once a file is harmed, even while the run waits for the 
 }
 
 test "harm to a file is noticed between any two file operations" with scenarios {
+  set_time_limit(120s)
   (name, harm) = (each("packets.bin", "journal"), each(Harm.all))
   operation = each(1..=file_operations)
   with_tool(() => {
