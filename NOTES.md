@@ -1,33 +1,28 @@
 # Notes
 
 ## Open questions
-- **Is it right that a resume may cut off more than the answers that are next due?** That was given
-  as the limit, but where several packets share a second, a real crash can also leave the first
-  frames of a later answer. Rule 6 needs that crash to resume, so just there the limit is the
-  unarchived frames that can arrive by that moment.
+None.
 
 ## Rules that must always hold
 These hold across all the runs of a playback, whatever was edited between them.
 1. No packet is asked for again until the earlier request for it has had time to be answered.
-2. No block is ordered erased unless everything wanted in it has arrived intact and been saved to
-   disk. None is erased unread, unless it holds part of a discarded observation.
+2. No block is ordered erased unless everything wanted in it has arrived intact, been saved to disk,
+   and not been cut from packets.bin since. None is erased unread, unless it holds part of a
+   discarded observation.
 3. No listening period is asked for more packets than it can carry, or with more commands than it
    allows.
 4. Unless it's discarded, an observation that can be finished, with its calibration, is served
    before one that can't, and is never passed over without being judged.
 5. The catalog calls an observation complete only if all of it and all of its calibration are in the
-   archive.
+   archive. Packets that were cut from packets.bin don't count.
 6. However often and however a playback is stopped, resuming it with the same mission ends with the
    same packets.bin and catalog.json, byte for byte, as one unbroken run.
-7. No resume loses an archived packet, stores one twice, or forgets a command that left.
+7. No resume loses an archived packet, even a discarded one, stores one twice, or forgets a command
+   that left. It removes no more from packets.bin than one crash could have left uncounted.
 8. A resume that exits with 2 leaves the folder as it was.
 9. No listening time is spent for the sake of an observation once it's discarded, beyond the
    requests that have already left.
-10. Discarding takes nothing out of packets.bin.
-11. A resume never removes more from packets.bin than one crash could have left uncounted.
-12. A run never writes into a folder other than the one that it began in.
-13. No block is ordered erased, and no observation is called complete, on the strength of packets
-    that were cut from packets.bin.
+10. A run never writes into a folder other than the one that it began in.
 
 ## Other rules
 - A period's requests leave exactly one round trip before it starts, and fill its slots in packet
