@@ -39,28 +39,71 @@ const small_summary = """
 
   """
 
-fn with_tool(scene: fn()) {
-  scenarios.run(
-    main,
-    autostart: false,
-    files: [("mission.json", small_mission), ("empty.json", "\{}")],
-    scene,
-  )
+// A whole run of small_mission archives 30 packets, and a frame adds 8 bytes to the 8 of each.
+const small_frame_size = 16
+const small_archive_size = 30 * small_frame_size
+
+// Runs the scene on a new machine, whose only file is mission.json.
+fn with_mission(source: Str, scene: fn()) {
+  scenarios.run(main, autostart: false, files: [("mission.json", source)], scene)
 }
+
+// Starts small_mission at an hour a second, and returns at 5h30m. Its first period is then over,
+// and its second has yet to be answered.
+fn start_and_wait_for_first_period() -> scenarios.HostProcess {
+  process = start_command("mission.json out --speed 3600")
+  wait(5500ms)
+  process
+}
+
+fn expect_output(arguments: Str, stdout: Str) {
+  expect run_command(arguments) == CommandResult { stdout }
+}
+
+fn expect_timeline(mission: Str, stdout: Str) {
+  with_mission(mission, () => expect_output("mission.json out --timeline", stdout))
+}
+
+fn expect_refusal(arguments: Str, reason: Str) {
+  before = files_in(".")
+  refusal = run_command(arguments)
+  expect refusal.exit_code == 2 and refusal.stdout == "" and refusal.stderr.contains(reason)
+  expect files_in(".") == before
+}
+
+// Returns every file below the folder, by its path there. The folder may be named by a link.
+fn files_in(folder: Path) -> Map<Text, List<u8>> {
+  from_outside(() => {
+    found = io.walk(folder, _ => true).filter(entry => entry.stat.kind is :file)
+    opened = io.Folder.open_to_read(folder)
+    Map.of(found, entry => (copy entry.name, opened.read(entry.name)))
+  })
+}
+
+// Returns the two files that have to be the same however a playback was stopped and resumed.
+fn results_in(folder: Path) -> List<List<u8>?> {
+  files = files_in(folder)
+  ["packets.bin", "catalog.json"].map(name => copy files.get(name))
+}
+
+fn contents_of(path: Str) -> List<u8> { read_file_bytes(path) else panic("{path} is missing") }
+
+fn saved_entries() -> List<journal.Entry> { journal.parse(contents_of("out/journal")) }
 
 fn saved_catalog() -> Catalog? { json.try_decode<Catalog>(try read_file("out/catalog.json")) }
 
 test "a playback archives what it can, and ends with a catalog" with scenarios {
-  with_tool(() => {
+  with_mission(small_mission, () => {
     expect run_command("mission.json out") == CommandResult { stdout: small_summary }
-    expect read_file_bytes("out/packets.bin")?.size == 30 * 16
+    expect read_file_bytes("out/packets.bin")?.size == small_archive_size
+    expect files_in("out").keys() == ["catalog.json", "journal", "packets.bin"]
     expect saved_catalog() is some(saved)
       and saved.observations[1].missing == [Gap { first: 30, last: 59 }]
   })
 }
 
 test "a pause comes after all that happens at its time" with scenarios {
-  with_tool(() => {
+  with_mission(small_mission, () => {
     expect run_command("mission.json out --timeline --until 5h") == CommandResult {
       stdout: """
           0h00m00s  period 1  requested 0-14, due 5h00m00s
@@ -82,7 +125,7 @@ test "a pause comes after all that happens at its time" with scenarios {
 }
 
 test "a playback is paused only if a period is unfinished" with scenarios {
-  with_tool(() => {
+  with_mission(small_mission, () => {
     expect run_command("mission.json a --until 6h59m59s").stdout.ends_with("paused at 6h59m59s\n")
     expect run_command("mission.json b --until 7h") == CommandResult { stdout: small_summary }
     expect run_command("mission.json c --until 2d") == CommandResult { stdout: small_summary }
@@ -91,33 +134,33 @@ test "a playback is paused only if a period is unfinished" with scenarios {
 
 test "a pause's time is written as in the mission file" with scenarios {
   time = each("soon", "1.5s", "-1h")
-  with_tool(() => {
+  with_mission(small_mission, () => {
     refusal = run_command("mission.json out --until={time}")
     expect refusal.exit_code == 2 and refusal.stderr.contains("such as 4h30m")
   })
 }
 
 test "a mission that's missing or invalid is refused" with scenarios {
-  with_tool(() => {
+  with_mission(small_mission, () => {
     expect run_command("x out")
       == CommandResult { exit_code: 2, stderr: "flyby: \"x\": no such file or folder\n" }
+    write_file("empty.json", "\{}")
     expect run_command("empty.json out").exit_code == 2
     expect read_file_bytes("out/packets.bin") is none
   })
 }
 
 test "of two playbacks into one folder, one is refused" with scenarios {
-  with_tool(() => {
+  with_mission(small_mission, () => {
     results = simulate(only: [], () => tasks.map_index(2, _ => run_command("mission.json out")))
     expect results.map(one => one.exit_code).sorted() == [0, 2]
-    expect read_file_bytes("out/packets.bin")?.size == 30 * 16
+    expect read_file_bytes("out/packets.bin")?.size == small_archive_size
   })
 }
 
 test "a playback that's interrupted catalogs what it has" with scenarios {
-  with_tool(() => {
-    process = start_command("mission.json out --speed 3600")
-    wait(5500ms)
+  with_mission(small_mission, () => {
+    process = start_and_wait_for_first_period()
     process.signal(:int)
     expect process.wait_for_exit(1s) == 130
     expect process.stderr() == "flyby: the playback was interrupted\n"
@@ -127,7 +170,7 @@ test "a playback that's interrupted catalogs what it has" with scenarios {
 }
 
 test "a full disk stops the playback before it erases what it couldn't save" with scenarios {
-  with_tool(() => {
+  with_mission(small_mission, () => {
     process = start_command("mission.json out --speed 3600 --timeline")
     wait(3s)
     set_disk_fault(:full)
@@ -141,7 +184,7 @@ test "a full disk stops the playback before it erases what it couldn't save" wit
 test "whatever fails, the packets of every block that was ordered erased are on disk"
     with scenarios {
   mission = mission_file.parse(small_mission)
-  with_tool(() => {
+  with_mission(small_mission, () => {
     timeline = simulate(() => run_command("mission.json out --timeline")).stdout
     power_loss()
 
@@ -154,12 +197,13 @@ test "whatever fails, the packets of every block that was ordered erased are on 
 
 test "whatever fails, a catalog that's saved or printed counts only packets that are on disk"
     with scenarios {
-  with_tool(() => {
+  with_mission(small_mission, () => {
     printed = simulate(() => run_command("mission.json out")).stdout
     power_loss()
 
     frames = read_file_bytes("out/packets.bin") else []
-    on_disk = frames.chunks(16).filter_map(frame => packets.intact_packet(frame)?.number)
+    on_disk =
+      frames.chunks(small_frame_size).filter_map(frame => packets.intact_packet(frame)?.number)
     has_map = List.filled_by(25, number => u32(number)).all(number => on_disk.has(number))
     expect has_map or not printed.contains("1 complete")
     if saved_catalog() is some(saved) {
@@ -170,17 +214,11 @@ test "whatever fails, a catalog that's saved or printed counts only packets that
 }
 
 test "a timeline that can't be written stops the playback" with scenarios {
-  with_tool(() => {
+  with_mission(small_mission, () => {
     process = start_command("mission.json out --timeline")
     process.close_output()
     expect process.wait_for_exit(1m) == 1
     expect process.stderr().contains("the playback stopped") and saved_catalog() is not none
-  })
-}
-
-fn expect_timeline(mission: Str, stdout: Str) {
-  scenarios.run(main, autostart: false, files: [("mission.json", mission)], () => {
-    expect run_command("mission.json out --timeline") == CommandResult { stdout }
   })
 }
 
@@ -396,25 +434,6 @@ const new_plan = `
   }
   `
 
-fn with_mission(source: Str, scene: fn()) {
-  scenarios.run(main, autostart: false, files: [("mission.json", source)], scene)
-}
-
-fn expect_output(arguments: Str, stdout: Str) {
-  expect run_command(arguments) == CommandResult { stdout }
-}
-
-fn results_in(folder: Str) -> List<List<u8>?> {
-  ["packets.bin", "catalog.json"].map(name => read_file_bytes("{folder}/{name}"))
-}
-
-fn expect_refusal(arguments: Str, reason: Str) {
-  before = (results_in("out"), read_file("out/journal"))
-  refusal = run_command(arguments)
-  expect refusal.exit_code == 2 and refusal.stdout == "" and refusal.stderr.contains(reason)
-  expect (results_in("out"), read_file("out/journal")) == before
-}
-
 test "a playback is paused twice, and resumed with a new plan" with scenarios {
   with_mission(first_plan, () => {
     expect_output(
@@ -577,10 +596,10 @@ test "whatever stops a resume, the next one comes to the same end" with scenario
     paused = run_command("mission.json out --timeline --until 5h").stdout
 
     // The run crashed in place of pausing, and tore both files.
-    entries = journal.parse(read_file_bytes("out/journal") else panic("a pause leaves it"))
+    entries = saved_entries()
     write_file("out/journal", journal.text_of(entries[..entries.size - 1]))
     for path in ["out/packets.bin", "out/journal"] {
-      write_file(path, concat([read_file_bytes(path) else panic("a pause leaves it"), "torn"]))
+      write_file(path, concat([contents_of(path), "torn"]))
     }
 
     stopped = simulate(() => run_command("mission.json out --timeline --resume")).stdout
@@ -619,7 +638,7 @@ test "a playback that a full disk stopped is resumed once there's room" with sce
 }
 
 test "a folder that another run is using is refused" with scenarios {
-  with_tool(() => {
+  with_mission(small_mission, () => {
     process = start_command("mission.json out --speed 3600")
     wait(1s)
     expect_refusal("mission.json out --resume", "flyby: another run is using the folder\n")
@@ -628,7 +647,7 @@ test "a folder that another run is using is refused" with scenarios {
 }
 
 test "two resumes at once store each packet once" with scenarios {
-  with_tool(() => {
+  with_mission(small_mission, () => {
     _ = run_command("mission.json whole")
     _ = run_command("mission.json out --until 1h")
     results =
@@ -641,9 +660,9 @@ test "two resumes at once store each packet once" with scenarios {
 test "damage to what was saved is refused" with scenarios {
   (name, reason) =
     each(("packets.bin", "flyby: packet 0 was archived"), ("journal", "journal is damaged"))
-  with_tool(() => {
+  with_mission(small_mission, () => {
     _ = run_command("mission.json out --until 5h")
-    var contents = read_file_bytes("out/{name}") else panic("a pause leaves it")
+    var contents = contents_of("out/{name}")
     contents[10] ^= 1
     write_file("out/{name}", contents)
     expect_refusal("mission.json out --resume", reason)
@@ -651,7 +670,7 @@ test "damage to what was saved is refused" with scenarios {
 }
 
 test "a resume doesn't wait again for time that's past" with scenarios {
-  with_tool(() => {
+  with_mission(small_mission, () => {
     _ = run_command("mission.json out --until 6h")
     process = start_command("mission.json out --resume --speed 60")
     expect process.wait_for_exit(59s) is none
@@ -664,7 +683,7 @@ test "a finished playback stands at its end, and can be given another period" wi
     .replace(`"2h"`, `"120m"`)
     .replace(`"7h",`, `"7h", "capacity": 15, "commands": 2}, {"start": "START", "end": "12h",`)
 
-  with_tool(() => {
+  with_mission(small_mission, () => {
     _ = run_command("mission.json out --until 9d")
     expect_output("mission.json out --resume --timeline", small_summary)
 
@@ -817,7 +836,7 @@ test "an observation is discarded with an answer in flight, and keeps what was a
         """,
     )
 
-    earlier = read_file_bytes("out/packets.bin") else panic("a pause leaves it")
+    earlier = contents_of("out/packets.bin")
     write_file("spoiled.json", spoiled_plan)
     expect_output(
       "spoiled.json out --timeline --resume",
@@ -897,7 +916,7 @@ const four_complete = """
 fn with_finished_playback(scene: fn([Text])) {
   with_mission(four_observations, () => {
     expect_output("mission.json out", four_complete)
-    text = read_file("out/journal") else panic("a run leaves it")
+    text = contents_of("out/journal").utf8_lossy()
     lines: List<Text> = text.lines().map(line => "{line}\n")
     expect lines.size == 12
     scene(lines)
@@ -924,7 +943,7 @@ test "a journal that's cut short by more than a crash could is refused" with sce
 test "a journal from an earlier pause is refused, even with one answer in flight" with scenarios {
   with_finished_playback(lines => {
     _ = run_command("mission.json older --until 10h45m")
-    write_file("out/journal", read_file("older/journal") else panic("a pause leaves it"))
+    write_file("out/journal", contents_of("older/journal"))
     expect_refusal("mission.json out --resume", "journal")
 
     write_file("out/journal", lines.join(""))
@@ -943,16 +962,9 @@ test "a journal that lacks only its last answer is resumed, as after a crash" wi
   })
 }
 
-// Unlike `read_file`, this follows a link to the folder.
-fn files_in(folder: Path) -> List<List<u8>?> {
-  main_host().run_function(() => ["packets.bin", "catalog.json", "journal"].map(name => {
-    some(io.read("{folder}/{name}") catch _ { return none })
-  }))
-}
-
-// Changes the files as another program would.
-fn from_outside(change: fn() fails io.Error) {
-  main_host().run_function(() => change() catch e { panic("{e}") })
+// Reads or changes the files as another program would.
+fn from_outside<T: Copy + Owned>(action: fn() -> T fails io.Error) -> T {
+  main_host().run_function(() => action() catch e { panic("{e}") })
 }
 
 // The ways for the name out/ to stop leading to a run's folder. Unless it's removed, the folder is
@@ -988,14 +1000,13 @@ fn Parting.happen(self) {
 
 test "a run leaves alone the playback that has taken its folder's name" with scenarios {
   parting = each(Parting.all)
-  with_tool(() => {
+  with_mission(small_mission, () => {
     _ = run_command("mission.json whole")
     _ = run_command("mission.json new --until 1h")
     other = files_in("new")
 
     parting.prepare()
-    process = start_command("mission.json out --speed 3600")
-    wait(5500ms)
+    process = start_and_wait_for_first_period()
     parting.happen()
     exit_code = process.wait_for_exit(1m)
 
@@ -1015,7 +1026,7 @@ test "whenever its name is given to another folder, a run changes only one of th
     with scenarios {
   (parting, is_resume) = (each(Parting.all), each(false, true))
   operation = each(1..=file_operations)
-  with_tool(() => {
+  with_mission(small_mission, () => {
     _ = run_command("mission.json new --until 1h")
     parting.prepare()
     if is_resume { _ = run_command("mission.json out --until 5h") }
@@ -1039,7 +1050,7 @@ test "whenever its name is given to another folder, a run changes only one of th
     if files_in("out") != other {
       expect is_resume and not is_begun and run.exit_code == 0
       expect parting is :removed or files_in("old") == own
-      expect files_in("out")[0]?.size == 30 * 16
+      expect files_in("out").get("packets.bin")?.size == small_archive_size
     } else if run.exit_code == 0 and parting is not :removed {
       expect read_file("old/catalog.json")?.contains(`"complete"`) == true
     }
@@ -1124,7 +1135,7 @@ test "harm to a file is noticed between any two file operations" with scenarios 
   set_time_limit(120s)
   (name, harm) = (each("packets.bin", "journal"), each(Harm.all))
   operation = each(1..=file_operations)
-  with_tool(() => {
+  with_mission(small_mission, () => {
     _ = run_command("mission.json whole")
     _ = run_command("mission.json out --until 5h")
     remove_file("out/catalog.json")
@@ -1133,7 +1144,7 @@ test "harm to a file is noticed between any two file operations" with scenarios 
       1m,
       () => run_command("mission.json out --resume --timeline"),
       _ => {
-        entries = journal.parse(read_file_bytes("out/journal") else panic("a pause leaves it"))
+        entries = saved_entries()
         expect harm.befall(name)
         entries
       },
@@ -1163,9 +1174,8 @@ test "harm to a file is noticed between any two file operations" with scenarios 
 
 test "a signal brings no catalog of packets that were lost" with scenarios {
   (name, harm) = (each("packets.bin", "journal"), each(Harm.all))
-  with_tool(() => {
-    process = start_command("mission.json out --speed 3600")
-    wait(5500ms)
+  with_mission(small_mission, () => {
+    process = start_and_wait_for_first_period()
     expect harm.befall(name)
     process.signal(:term)
     expect_stopped_by(name, result_of(process))
@@ -1173,7 +1183,7 @@ test "a signal brings no catalog of packets that were lost" with scenarios {
 }
 
 test "a resume that can't open packets.bin leaves the folder as it was" with scenarios {
-  with_tool(() => {
+  with_mission(small_mission, () => {
     _ = run_command("mission.json out --until 1h")
     from_outside(() => {
       io.remove("out/packets.bin")
@@ -1186,7 +1196,7 @@ test "a resume that can't open packets.bin leaves the folder as it was" with sce
 
 test "a resume whose disk fails once it has begun to write exits with 1, and catalogs what it has"
     with scenarios {
-  with_tool(() => {
+  with_mission(small_mission, () => {
     _ = run_command("mission.json out --until 5h")
     set_disk_fault(each(scenarios.DiskFault.full, :error, :error_after(1), :error_after(2)))
     run = run_command("mission.json out --resume")
@@ -1198,7 +1208,7 @@ type Start = paused | crashed | crashed_without_frames
 
 fn Start.leave(self) {
   _ = run_command("mission.json out --until 5h")
-  entries = journal.parse(read_file_bytes("out/journal") else panic("a pause leaves it"))
+  entries = saved_entries()
   match self {
     :paused => {}
     :crashed => write_file("out/journal", journal.text_of(entries[..3]) + "torn")
@@ -1209,21 +1219,19 @@ fn Start.leave(self) {
   }
 }
 
-fn whole_disk() -> Map<Text, List<u8>> { main_host().edit_disk(disk => copy disk.files) }
-
 test "whichever file call fails, a resume that exits with 2 has changed nothing" with scenarios {
   (start, call) = (each(Start.all), each(0..file_operations))
-  with_tool(() => {
+  with_mission(small_mission, () => {
     _ = run_command("mission.json whole")
     start.leave()
-    before = whole_disk()
+    before = files_in(".")
     main_host().edit_disk(disk => { disk.failing_calls = [call] })
     run = run_command("mission.json out --resume")
     is_unused = not main_host().edit_disk(disk => replace(edit disk.failing_calls, [])).is_empty()
     expect is_unused or call < file_operations - 1
 
     expect run.exit_code is 0 | 1 | 2
-    expect run.exit_code != 2 or (whole_disk() == before and run.stdout == "")
+    expect run.exit_code != 2 or (files_in(".") == before and run.stdout == "")
     expect_output("mission.json out --resume", small_summary)
     expect results_in("out") == results_in("whole")
   })
