@@ -70,24 +70,35 @@ fn with_discards(take mission: Mission, seed: Int) -> Mission {
   mission
 }
 
-fn fly_and_check(mission: Mission) -> audit.Findings {
-  playback = Playback {
-    mission,
-    archive: Archive.create("out", mission),
-    past: History([]),
-    speed: none,
-    shows_timeline: true,
+data Outcome { timeline: Text, catalog: Catalog }
+
+// Runs the folder's playback, and starts one if there's none.
+fn fly(mission: Mission, folder: Path, until: Seconds? = none) -> Outcome {
+  (archive, past) = if io.exists(folder) {
+    var (resumed, earlier) = Archive.resume(folder, mission, until)
+    resumed.begin_run(earlier, mission)
+    (resumed, earlier)
+  } else {
+    (Archive.create(folder, mission), History([]))
   }
 
+  printed = timeline().size
+  playback = Playback { mission, archive, past, until, speed: none, shows_timeline: true }
   with Ground = Records(mission, playback.past) {
     playback.run()
-    findings = check_timeline(mission, timeline())
-    check_order_times(mission, findings)
-    check_choices(mission, findings)
-    expect io.read("out/packets.bin") == frames_of(mission, findings.archived)
-    check_catalog(mission, Ground.catalog(), findings.archived)
-    findings
+    Outcome { timeline: timeline()[printed..], catalog: Ground.catalog() }
   }
+}
+
+// Flies the whole mission, and holds all that it did against the rules.
+fn fly_and_check(mission: Mission) -> audit.Findings {
+  outcome = fly(mission, "out")
+  findings = check_timeline(mission, outcome.timeline)
+  check_order_times(mission, findings)
+  check_choices(mission, findings)
+  expect io.read("out/packets.bin") == frames_of(mission, findings.archived)
+  check_catalog(mission, outcome.catalog, findings.archived)
+  findings
 }
 
 fn frames_of(mission: Mission, numbers: [Int]) -> List<u8> {
@@ -162,18 +173,7 @@ test "with time to spare, all that's wanted is retrieved and just its blocks are
 
 // Flies a mission in clear weather, and returns which observations it completed.
 fn completed(mission: Mission, folder: Path) -> List<Bool> {
-  playback = Playback {
-    mission,
-    archive: Archive.create(folder, mission),
-    past: History([]),
-    speed: none,
-    shows_timeline: false,
-  }
-
-  with Ground = Records(mission, playback.past) {
-    playback.run()
-    Ground.catalog().observations.map(entry => entry.status is :complete)
-  }
+  fly(mission, folder).catalog.observations.map(entry => entry.status is :complete)
 }
 
 test "a calibration gets a command while the later periods can still carry the rest" {
@@ -293,26 +293,6 @@ test "the journal has each step, and each erased block once" {
   ]
 }
 
-data Outcome { timeline: Text, catalog: Catalog }
-
-// Runs the folder's playback, and starts one if there's none.
-fn fly_until(mission: Mission, folder: Path, until: Seconds?) -> Outcome {
-  (archive, past) = if io.exists(folder) {
-    var (resumed, earlier) = Archive.resume(folder, mission, until)
-    resumed.begin_run(earlier, mission)
-    (resumed, earlier)
-  } else {
-    (Archive.create(folder, mission), History([]))
-  }
-
-  printed = timeline().size
-  playback = Playback { mission, archive, past, until, speed: none, shows_timeline: true }
-  with Ground = Records(mission, playback.past) {
-    playback.run()
-    Outcome { timeline: timeline()[printed..], catalog: Ground.catalog() }
-  }
-}
-
 // Several packets share each second, so one answer's first frames come in with the one before.
 fn with_brief_periods(mission: Mission) -> Mission {
   Mission { ..mission, periods: mission.periods.map(one => Period { ..one, end: one.start + 4 }) }
@@ -330,15 +310,15 @@ test "a playback that's paused at every event, or between them, is the same as a
   if is_near { mission.light_time = 0 }
   if has_small_blocks { mission.recorder.packets_per_block = 2 }
   if each(false, true) { mission = with_discards(mission, seed) }
-  unbroken = fly_until(mission, "unbroken", none)
+  unbroken = fly(mission, "unbroken")
 
   var pieces = ""
   entries = journal.parse(io.read("unbroken/journal"))
   for time in entries.map(entry => entry.time + luck.below(2)).sorted() {
-    pieces.add(fly_until(mission, "paused", time).timeline)
+    pieces.add(fly(mission, "paused", time).timeline)
   }
 
-  last = fly_until(mission, "paused", none)
+  last = fly(mission, "paused")
   expect pieces + last.timeline == unbroken.timeline and last.catalog == unbroken.catalog
   expect io.read("paused/packets.bin") == io.read("unbroken/packets.bin")
 }
@@ -380,7 +360,7 @@ test "the rules hold across all of a playback's runs, whatever is edited between
   for _ in 0..5 {
     until = first + luck.below(3000)
     run = audit.Run { first, last: min(until, mission.end()) }
-    outcome = fly_until(mission, "out", until)
+    outcome = fly(mission, "out", until)
     findings = check_timeline(mission, outcome.timeline, findings)
     check_order_times(mission, findings, run)
     check_choices(mission, findings, run)
@@ -406,9 +386,7 @@ test "the rules hold across all of a playback's runs, whatever is edited between
 
     edited = replanned(mission, run.last, if is_brief { with_brief_periods(drawn) } else { drawn })
     mission = trimmed(edited, findings)
-    if mission != edited {
-      expect fly_until(edited, "out", none) fails history.CannotResume { .. }
-    }
+    if mission != edited { expect fly(edited, "out") fails history.CannotResume { .. } }
 
     first = run.last + 1
   }
@@ -422,8 +400,8 @@ test "a discarded observation costs no more listening time than one that's left 
     observations: marked.observations.filter(one => not one.is_discarded),
   }
 
-  expect requests_and_answers(fly_until(marked, "marked", none))
-    == requests_and_answers(fly_until(left_out, "left-out", none))
+  expect requests_and_answers(fly(marked, "marked"))
+    == requests_and_answers(fly(left_out, "left-out"))
   expect io.read("marked/packets.bin") == io.read("left-out/packets.bin")
 }
 
@@ -439,19 +417,19 @@ test "a bridge is stored if it's wanted when its answer is due, even if it was h
   // Packets 0, 20 and 21 all come in the first second, though their answers are due a second apart.
   periods = [Period { start: 1000, end: 1002, capacity: 6, commands: 2 }]
   listed = [0, 20, 24].map(packet => observation("{packet}", Span(packet, packet + 1)))
-  expect fly_until(mission_with(listed, periods), "out", 1001).timeline
+  expect fly(mission_with(listed, periods), "out", 1001).timeline
     .ends_with("archived 0,20 (0 damaged, 1 not needed)\n")
 
-  resumed = fly_until(mission_with([observation("bridge", Span(21, 24))], periods), "out", none)
+  resumed = fly(mission_with([observation("bridge", Span(21, 24))], periods), "out")
   expect resumed.timeline.contains("archived 21-23 (0 damaged, 1 not needed)")
 }
 
 test "a playback stays where it stood if its last periods are removed" {
   mission = mission_with([], [period(1000, 1, 1), period(9000, 1, 1)])
-  _ = fly_until(mission, "out", 5000)
-  _ = fly_until(mission_with([], mission.periods[..1]), "out", none)
-  expect fly_until(mission, "out", 4999) fails history.CannotResume { .. }
-  _ = fly_until(mission, "out", 5000)
+  _ = fly(mission, "out", 5000)
+  _ = fly(mission_with([], mission.periods[..1]), "out")
+  expect fly(mission, "out", 4999) fails history.CannotResume { .. }
+  _ = fly(mission, "out", 5000)
 }
 
 fn archived_count(entries: [Entry]) -> Int { spans.total_size(History(entries).archived()) }
@@ -487,7 +465,7 @@ fn frames_after_resume(mission: Mission, entries: [Entry], frames: [u8]) -> List
   io.make_folders("cut")
   io.save("cut/journal", journal.text_of(entries))
   io.save("cut/packets.bin", frames)
-  _ = fly_until(mission, "cut", History(entries).time()) catch e {
+  _ = fly(mission, "cut", History(entries).time()) catch e {
     expect "{e}".contains("journal") and io.read("cut/packets.bin") == frames
     return none
   }
@@ -502,8 +480,8 @@ test "wherever the journal ends, a resume cuts off what a crash could leave ther
 ) {
   var mission = crowded_mission(seed, weather)
   if is_brief { mission = with_brief_periods(mission) }
-  _ = fly_until(mission, "out", random.new(seed).below(mission.end()))
-  _ = fly_until(mission, "out", none)
+  _ = fly(mission, "out", random.new(seed).below(mission.end()))
+  _ = fly(mission, "out")
   (entries, frames) = (journal.parse(io.read("out/journal")), io.read("out/packets.bin"))
   frame_size = mission.recorder.packet_bytes + 8
 
@@ -527,7 +505,7 @@ test "a crash is resumed even if a later answer's first frames were stored with 
   // Only packet 0 is due in the first second, but 20 and 21 come in with it.
   periods = [Period { start: 1000, end: 1002, capacity: 6, commands: 2 }]
   mission = mission_with([observation("a", Span(0, 1)), observation("b", Span(20, 25))], periods)
-  _ = fly_until(mission, "out", 1001)
+  _ = fly(mission, "out", 1001)
   in_flight = copy journal.parse(io.read("out/journal"))[..2]
 
   expect io.read("out/packets.bin") == frames_of(mission, [0, 20, 21])
