@@ -221,3 +221,69 @@ test "a folder with no playback, or one with no journal, has nothing to resume" 
     expect_refusal("mission.json out --resume", "flyby: nothing to resume\n")
   })
 }
+
+test "a complete observation that's given calibrations is partial until they arrive"
+    with scenarios {
+  mission = `
+    {
+      "light_time": "1h",
+      "recorder": {"packets": 30, "packets_per_block": 10},
+      "observations": [{"name": "a", "first": 20, "last": 24}],
+      "periods": [{"start": "2h", "end": "3h", "capacity": 5, "commands": 1}]
+    }
+    `
+
+  calibrated = `
+    {
+      "light_time": "1h",
+      "recorder": {"packets": 30, "packets_per_block": 10},
+      "observations": [{"name": "a", "first": 20, "last": 24, "calibrations": ["dark", "flat"]}],
+      "periods": [{"start": "2h", "end": "3h", "capacity": 5, "commands": 1}],
+      "calibrations": [
+        {"name": "dark", "first": 0, "last": 4},
+        {"name": "flat", "first": 10, "last": 11}
+      ]
+    }
+    `
+
+  complete = """
+    OBSERVATION  STATUS    PACKETS  LACKS CALIBRATION
+    a            complete      5/5
+
+    1 complete, 0 partial, 0 unretrieved
+
+    """
+
+  with_mission(mission, () => {
+    expect_output("mission.json out --until 2d", complete)
+    expect_refusal("mission.json out", "already exists")
+
+    write_file("nearer.json", mission.replace(`"1h"`, `"30m"`))
+    expect_refusal("nearer.json out --resume", "light_time")
+
+    write_file("calibrated.json", calibrated)
+    expect_output(
+      "calibrated.json out --resume --timeline",
+      """
+        OBSERVATION  STATUS   PACKETS  LACKS CALIBRATION
+        a            partial      5/5  dark, flat
+
+        0 complete, 1 partial, 0 unretrieved
+
+        """,
+    )
+
+    added = `"commands": 1}, {"start": "6h", "end": "7h", "capacity": 7, "commands": 2}`
+    write_file("longer.json", calibrated.replace(`"commands": 1}`, added))
+    events = """
+        4h00m00s  period 2  requested 0-4, due 6h42m52s
+        4h00m00s  period 2  requested 10-11, due 7h00m00s
+        6h42m52s  period 2  archived 0-4 (0 damaged, 0 not needed)
+        7h00m00s  period 2  archived 10-11 (0 damaged, 0 not needed)
+        7h00m00s  period 2  ordered erasure of blocks 0-2
+
+      """
+
+    expect_output("longer.json out --resume --timeline", events + complete)
+  })
+}
