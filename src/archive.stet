@@ -147,7 +147,7 @@ pub fn Archive.begin_run(edit self, past: History, mission: Mission) {
     @frames = GuardedFile.open(@folder, frames_name, 0)
   }
 
-  // Any further frames were never counted. Their answer is still awaited, and brings them again.
+  // Any further frames were never counted. Their answer is still in flight, and brings them again.
   begun(@frames).cut_to(@folder, counted_size(past, mission.recorder))
 }
 

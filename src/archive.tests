@@ -39,8 +39,8 @@ test "a folder is locked while its archive is open" {
   expect Archive.create("out", sample) fails InUse {}
 }
 
-// Leaves a playback that has counted `first` as archived and awaits three more frames, with these
-// bytes in packets.bin.
+// Leaves a playback that has counted `first` as archived, and has three more frames in flight, with
+// these bytes in packets.bin.
 fn stop_with(frames: [u8]) {
   archive = Archive.create("out", sample)
   var booked = Ledger(sample.light_time, sample.periods)

@@ -9,7 +9,7 @@ pub type Status = complete | partial | unretrieved | discarded
 
 pub data Gap { first: Int, last: Int }
 
-pub data Entry {
+pub data Item {
   name: Text,
   status: Status,
   packets: Int,
@@ -18,7 +18,7 @@ pub data Entry {
   incomplete_calibrations: List<Text>,
 }
 
-pub data Catalog { observations: List<Entry>, calibrations: List<Entry> }
+pub data Catalog { observations: List<Item>, calibrations: List<Item> }
 
 pub Catalog is Json
 
@@ -88,7 +88,7 @@ fn lacks_any(packets: Span, missing: [Span]) -> Bool {
   packets.overlaps_any(missing)
 }
 
-fn entry_for(observation: Observation, missing: [Span]) -> Entry {
+fn item_for(observation: Observation, missing: [Span]) -> Item {
   proved require are_apart(missing)
   claim result.name == observation.name
   claim every inventory: Inventory {
@@ -98,7 +98,7 @@ fn entry_for(observation: Observation, missing: [Span]) -> Entry {
   }
 
   gaps = within([observation.packets], missing)
-  Entry {
+  Item {
     name: observation.name,
     status: status_of(observation, missing),
     packets: observation.packets.size(),
@@ -128,22 +128,22 @@ fn missing_packets(mission: Mission, inventory: Inventory) -> List<Span> {
 pub fn Catalog.new(mission: Mission, inventory: Inventory) -> Catalog {
   claim result.observations.size == mission.observations.size
   claim every at, observation in mission.observations {
-    entry = result.observations[at]
-    entry.name == observation.name and is_status_of(entry.status, observation, inventory)
+    item = result.observations[at]
+    item.name == observation.name and is_status_of(item.status, observation, inventory)
   }
 
   claim result.calibrations.size == mission.calibrations.size
   claim every at, calibration in mission.calibrations {
-    entry = result.calibrations[at]
-    entry.name == calibration.name
-      and entry.status is not :discarded
-      and (entry.status is :complete) == has_all(inventory, calibration.packets)
-      and (entry.status is :unretrieved) == has_none(inventory, calibration.packets)
+    item = result.calibrations[at]
+    item.name == calibration.name
+      and item.status is not :discarded
+      and (item.status is :complete) == has_all(inventory, calibration.packets)
+      and (item.status is :unretrieved) == has_none(inventory, calibration.packets)
   }
 
   missing = missing_packets(mission, inventory)
   Catalog {
-    observations: mission.observations.map(observation => entry_for(observation, missing)),
+    observations: mission.observations.map(observation => item_for(observation, missing)),
     // A calibration is listed like an observation that needs no calibration of its own.
     calibrations: mission.calibrations.map(calibration => {
       alone = Observation {
@@ -153,7 +153,7 @@ pub fn Catalog.new(mission: Mission, inventory: Inventory) -> Catalog {
         calibrations: [],
       }
 
-      entry_for(alone, missing)
+      item_for(alone, missing)
     }),
   }
 }
@@ -167,7 +167,7 @@ pub fn Catalog.summary(self) -> Text {
   rows = [heading] + @rows()
   var totals = List<Text>()
   for status in Status.all {
-    count = @observations.count(entry => entry.status == status)
+    count = @observations.count(item => item.status == status)
     if count > 0 or status is not :discarded { totals.push("{count} {status.name}") }
   }
 
@@ -177,21 +177,21 @@ pub fn Catalog.summary(self) -> Text {
 fn Catalog.rows(self) -> List<List<Text>> {
   claim result.size == @observations.size
   claim every row in result {
-    any entry in @observations { shows(row, entry) }
+    any item in @observations { shows(row, item) }
   }
 
-  claim every entry in @observations {
-    any row in result { shows(row, entry) }
+  claim every item in @observations {
+    any row in result { shows(row, item) }
   }
 
-  @observations.sorted_by(entry => Int(entry.status)).map(entry => entry.row())
+  @observations.sorted_by(item => Int(item.status)).map(item => item.row())
 }
 
-spec fn shows(row: [Text], entry: Entry) -> Bool {
-  row.get(0) == entry.name and row.get(1) == entry.status.name
+spec fn shows(row: [Text], item: Item) -> Bool {
+  row.get(0) == item.name and row.get(1) == item.status.name
 }
 
-fn Entry.row(self) -> List<Text> {
+fn Item.row(self) -> List<Text> {
   claim shows(result, self)
 
   [@name, @status.name, "{@archived}/{@packets}", @incomplete_calibrations.join(", ")]

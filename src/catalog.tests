@@ -33,7 +33,7 @@ test "the catalog says which packets are missing, of calibrations too" {
   catalog = sample()
   expect catalog.observations[1].missing
     == [Gap { first: 20, last: 20 }, Gap { first: 22, last: 23 }]
-  expect catalog.calibrations.map(entry => entry.status) == [:complete, :partial]
+  expect catalog.calibrations.map(item => item.status) == [:complete, :partial]
   expect catalog.calibrations[1].missing == [Gap { first: 3, last: 3 }]
 }
 

@@ -31,7 +31,7 @@ pub fn History.new(entries: [Entry]) -> History {
 pub fn History.time(self) -> Seconds { @entries.last()?.time else 0 }
 
 // Returns the period's requests that are still in flight, or none if it has yet to send any.
-pub fn History.awaited(self, index: Size) -> List<Request>? {
+pub fn History.in_flight(self, index: Size) -> List<Request>? {
   (try @requests.get(index)).filter(request => request.due > @last_answer)
 }
 

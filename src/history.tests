@@ -23,11 +23,11 @@ fn refusal(mission: Mission, until: Seconds? = none) -> Text {
   ""
 }
 
-test "a request is awaited from when it leaves until it's answered" {
-  expect History(entries[..1]).awaited(0) is none
-  expect History(entries[..2]).awaited(0)?.size == 2
-  expect History(entries[..3]).awaited(0) is some(left) and left == [request(0, 1050)]
-  expect History(entries).awaited(0)?.size == 0 and History(entries).awaited(1)?.size == 1
+test "a request is in flight from when it leaves until it's answered" {
+  expect History(entries[..1]).in_flight(0) is none
+  expect History(entries[..2]).in_flight(0)?.size == 2
+  expect History(entries[..3]).in_flight(0) is some(left) and left == [request(0, 1050)]
+  expect History(entries).in_flight(0)?.size == 0 and History(entries).in_flight(1)?.size == 1
 }
 
 test "there's nothing to resume until a run has begun" {

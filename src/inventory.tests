@@ -6,7 +6,7 @@ fn sample() -> Inventory {
   Inventory(mission_with([observation("map", Span(19, 31), calibrations: [dark])]))
 }
 
-test "a block is kept if one packet is missing, or if none is wanted" {
+test "a block is kept if one packet is missing, or if none is listed" {
   var inventory = sample()
   expect inventory.erasable_blocks() == []
 
@@ -32,7 +32,7 @@ test "a discarded observation's blocks wait only for what others want in them" {
   expect inventory.erasable_blocks() == [1, 2, 3, 4, 5]
 }
 
-test "gaps are the runs of wanted packets that aren't archived" {
+test "gaps are the runs of listed packets that aren't archived" {
   var inventory = sample()
   for packet in [20, 25, 26] { inventory.mark_archived(packet) }
   expect inventory.gaps(Span(0, 95)) == [Span(19, 20), Span(21, 25), Span(27, 31), Span(94, 95)]

@@ -34,7 +34,7 @@ pub fn Space.resumed(mission: Mission, past: History, is_awaited: fn(u32) -> Boo
     match entry.event {
       :run_began(_) | :run_ended => unheard.clear()
       :requested(_) => {
-        for request in past.awaited(index) else panic("this period's requests have left") {
+        for request in past.in_flight(index) else panic("this period's requests have left") {
           play = Command.play(request.packets, mission.periods[index], request.first_slot)
           _ = space.deliver(play, entry.time)
         }

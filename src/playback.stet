@@ -65,15 +65,15 @@ fn Playback.run_period(self, index: Size) {
   period = @mission.periods[index]
   task = link.spacecraft_task + 1 + index
 
-  awaited = if @past.awaited(index) is some(in_flight) {
-    in_flight
+  in_flight = if @past.in_flight(index) is some(sent_earlier) {
+    sent_earlier
   } else {
     sleep_until(task, @mission.uplink_time(period))
     ranges = plan(index)
     as_cleanup(() => @send_requests(index, ranges))
   }
 
-  for due_together in awaited.chunks_by(request => request.due) {
+  for due_together in in_flight.chunks_by(request => request.due) {
     sleep_until(task, due_together[0].due)
     as_cleanup(() => @archive_arrivals(index, due_together.size))
   }

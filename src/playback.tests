@@ -51,12 +51,12 @@ pub fn check_catalog(mission: Mission, catalog: Catalog, archived: [Int]) {
       archived.count(packet => calibration.packets.has(packet)) == calibration.packets.size()
     })
 
-    entry = catalog.observations[at]
-    expect entry.archived == count
-    expect entry.incomplete_calibrations.is_empty() == is_calibrated
-    expect (entry.status is :discarded) == wanted.is_discarded
+    item = catalog.observations[at]
+    expect item.archived == count
+    expect item.incomplete_calibrations.is_empty() == is_calibrated
+    expect (item.status is :discarded) == wanted.is_discarded
     if wanted.is_discarded { continue }
-    expect (entry.status is :unretrieved) == (count == 0)
-    expect (entry.status is :complete) == (count == wanted.packets.size() and is_calibrated)
+    expect (item.status is :unretrieved) == (count == 0)
+    expect (item.status is :complete) == (count == wanted.packets.size() and is_calibrated)
   }
 }

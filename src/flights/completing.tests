@@ -12,7 +12,7 @@ type Slots = Int where 5 <= it <= 20
 
 // Flies a mission in clear weather, and returns which observations it completed.
 fn completed(mission: Mission, folder: Path) -> List<Bool> {
-  fly(mission, folder).catalog.observations.map(entry => entry.status is :complete)
+  fly(mission, folder).catalog.observations.map(item => item.status is :complete)
 }
 
 test "a calibration gets a command while the later periods can still carry the rest" {

@@ -91,7 +91,7 @@ test "whatever fails, a catalog that's saved or printed counts only packets that
     expect has_map or not printed.contains("1 complete")
     if saved_catalog() is some(saved) {
       expect has_map or saved.observations[0].status is not :complete
-      expect (saved.observations + saved.calibrations).sum(entry => entry.archived) <= on_disk.size
+      expect (saved.observations + saved.calibrations).sum(item => item.archived) <= on_disk.size
     }
   })
 }
