@@ -1,7 +1,7 @@
 // What a playback's earlier runs did, as its journal tells it, and which new plans can follow that.
 import ./journal { Entry, Terms }
 import ./ledger { Request }
-import ./mission { Mission, Period, Recorder, Seconds, time_text }
+import ./mission { Mission, Period, Recorder, Seconds, earliest_answer, time_text }
 import ./spans { Span, are_apart, covers, runs_text, within }
 
 pub type History {
@@ -32,7 +32,11 @@ pub fn History.time(self) -> Seconds { @entries.last()?.time else 0 }
 
 // Returns the period's requests that are still in flight, or none if it has yet to send any.
 pub fn History.in_flight(self, index: Size) -> List<Request>? {
-  (try @requests.get(index)).filter(request => request.due > @last_answer)
+  @unanswered(try @requests.get(index))
+}
+
+fn History.unanswered(self, requests: [Request]) -> List<Request> {
+  requests.filter(request => request.due > @last_answer)
 }
 
 // Returns the most frames that a crash could have left in packets.bin after the archived ones. A
@@ -46,7 +50,7 @@ pub fn History.most_uncounted(self, mission: Mission) -> Int {
   }
 
   if @entries.last()?.event is some(:run_ended) { return 0 }
-  in_flight = @requests.flat_map(requests => requests.filter(request => request.due > @last_answer))
+  in_flight = @requests.flat_map(requests => @unanswered(requests))
   moment = in_flight.first()?.due else return 0
   due = in_flight.filter(request => request.due == moment).map(request => request.packets)
 
@@ -138,8 +142,8 @@ pub fn History.check_plan(self, mission: Mission, until: Seconds?) {
       and terms.light_time == mission.light_time
       and terms.recorder == mission.recorder
       and terms.simulation == mission.simulation
-      and keeps_begun(terms.periods, mission.periods, @time() + 2 * mission.light_time)
-      and keeps_begun(mission.periods, terms.periods, @time() + 2 * mission.light_time)
+      and keeps_begun(terms.periods, mission.periods, earliest_answer(@time(), mission.light_time))
+      and keeps_begun(mission.periods, terms.periods, earliest_answer(@time(), mission.light_time))
   }
 
   claim if succeeds and until is some(time) { time >= @time() }
@@ -192,8 +196,8 @@ spec fn is_retrievable(past: History, recorder: Recorder, packets: Span) -> Bool
 // Finds the first period that differs, of those whose requests leave by `time` in either plan.
 fn first_rewritten(earlier: [Period], mission: Mission, time: Seconds) -> Int? {
   claim (result is none)
-    == (keeps_begun(earlier, mission.periods, time + 2 * mission.light_time)
-      and keeps_begun(mission.periods, earlier, time + 2 * mission.light_time))
+    == (keeps_begun(earlier, mission.periods, earliest_answer(time, mission.light_time))
+      and keeps_begun(mission.periods, earlier, earliest_answer(time, mission.light_time)))
 
   for index in 0..max(earlier.size, mission.periods.size) {
     (was, now) = (earlier.get(index), mission.periods.get(index))

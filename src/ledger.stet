@@ -1,6 +1,6 @@
 // The record of every request. Whatever the planner proposes, only a request that keeps the rules
 // below can be booked here.
-import ./mission { Period, Seconds }
+import ./mission { Period, Seconds, earliest_answer, round_trip }
 import ./spans { Span, are_apart, covers }
 
 // One command, which asks for `packets` to fill consecutive slots of the period with that index.
@@ -27,7 +27,7 @@ pub type Ledger {
 
   // An answer isn't due until a round trip has passed, and its last packet's slot is over.
   claim every request in @requests {
-    request.due >= request.sent + 2 * @light_time
+    request.due >= earliest_answer(request.sent, @light_time)
       and request.period < @periods.size
       and has_carried(
         @periods[request.period],
@@ -95,7 +95,8 @@ pub spec fn can_book(ledger: Ledger, index: Int, ranges: [Span], now: Int) -> Bo
 }
 
 pub spec fn is_in_time(ledger: Ledger, index: Int, now: Int) -> Bool {
-  ledger.periods.get(index) is some(period) and now + 2 * ledger.light_time <= period.start
+  ledger.periods.get(index) is some(period)
+    and earliest_answer(now, ledger.light_time) <= period.start
 }
 
 // Books a request for each range, in order.
@@ -170,7 +171,7 @@ fn Ledger.book(
 
   period = @periods[index]
   room = @rooms[index]
-  if now + 2 * @light_time > period.start { fail Refusal.too_late }
+  if now + round_trip(@light_time) > period.start { fail Refusal.too_late }
   if room.commands == 0 { fail Refusal.too_many_commands }
   if packets.size() > room.capacity { fail Refusal.over_capacity }
   if not is_known_clear

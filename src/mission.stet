@@ -59,8 +59,16 @@ pub data Mission {
   simulation: Simulation = Simulation {},
 }
 
+// Claims use this in place of `round_trip`, so that a slip in the code can't change them too.
+pub spec fn earliest_answer(sent: Int, light_time: Int) -> Int { sent + light_time + light_time }
+
+// Returns how long it takes for a command to reach the spacecraft, and its answer to come back.
+pub fn round_trip(light_time: Seconds) -> Int { 2 * light_time }
+
 // Returns the last time at which requests can leave and still be answered as the period starts.
-pub fn Mission.uplink_time(self, period: Period) -> Seconds { period.start - 2 * @light_time }
+pub fn Mission.uplink_time(self, period: Period) -> Seconds {
+  period.start - round_trip(@light_time)
+}
 
 pub fn Mission.end(self) -> Seconds { @periods.last()?.end else 0 }
 

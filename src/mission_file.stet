@@ -2,7 +2,8 @@
 import json { Json }
 import time
 import ./mission {
-  Calibration, Mission, Observation, PacketCount, Period, Recorder, Seconds, Simulation, time_text,
+  Calibration, Mission, Observation, PacketCount, Period, Recorder, Seconds, Simulation, round_trip,
+  time_text,
 }
 import ./spans { Span }
 
@@ -132,7 +133,7 @@ fn read_periods(entries: [PeriodEntry], light_time: Seconds) -> List<Period> {
       fail InvalidMission { reason: "{name}: it has to end after it starts" }
     }
 
-    if start < 2 * light_time {
+    if start < round_trip(light_time) {
       fail InvalidMission { reason: "{name}: it starts before any request could be answered" }
     }
 
