@@ -1,7 +1,7 @@
 // What a playback ends with: how much of each observation is in the archive.
 import json { Json }
 import unicode
-import ./inventory { Inventory, is_missing }
+import ./inventory { Inventory, is_missing, listed_spans }
 import ./mission { Mission, Observation }
 import ./spans { Span, are_apart, covers, within }
 
@@ -42,6 +42,12 @@ spec fn is_status_of(status: Status, observation: Observation, inventory: Invent
     and (status is :unretrieved) == has_none(inventory, observation.packets)
 }
 
+spec fn is_status_of_packets(status: Status, packets: Span, inventory: Inventory) -> Bool {
+  status is not :discarded
+    and (status is :complete) == has_all(inventory, packets)
+    and (status is :unretrieved) == has_none(inventory, packets)
+}
+
 // `missing` agrees with the inventory about each of these packets.
 spec fn tells_of(packets: Span, missing: [Span], inventory: Inventory) -> Bool {
   every packet in packets.start..packets.end {
@@ -49,25 +55,19 @@ spec fn tells_of(packets: Span, missing: [Span], inventory: Inventory) -> Bool {
   }
 }
 
+// A discarded observation's status doesn't depend on its calibrations.
 spec fn tells_all_of(observation: Observation, missing: [Span], inventory: Inventory) -> Bool {
   tells_of(observation.packets, missing, inventory)
     and every calibration in observation.calibrations {
-      tells_of(calibration.packets, missing, inventory)
+      observation.is_discarded or tells_of(calibration.packets, missing, inventory)
     }
 }
 
-fn status_of(observation: Observation, missing: [Span]) -> Status {
+fn status_of(packets: Span, missing: [Span]) -> Status {
   proved require are_apart(missing)
-  claim every inventory: Inventory {
-    if tells_all_of(observation, missing, inventory) {
-      is_status_of(result, observation, inventory)
-    }
-  }
 
-  if observation.is_discarded { return :discarded }
-  if lacks_all(observation.packets, missing) { return :unretrieved }
-  is_calibrated = observation.calibrations.all(one => not lacks_any(one.packets, missing))
-  if is_calibrated and not lacks_any(observation.packets, missing) { :complete } else { :partial }
+  if lacks_all(packets, missing) { return :unretrieved }
+  if lacks_any(packets, missing) { :partial } else { :complete }
 }
 
 fn lacks_all(packets: Span, missing: [Span]) -> Bool {
@@ -88,7 +88,28 @@ fn lacks_any(packets: Span, missing: [Span]) -> Bool {
   packets.overlaps_any(missing)
 }
 
-fn item_for(observation: Observation, missing: [Span]) -> Item {
+// Describes the packets by themselves, which is all that there is to a calibration.
+fn Item.new(name: Str, packets: Span, missing: [Span]) -> Item {
+  proved require are_apart(missing)
+  claim result.name == name
+  claim every inventory: Inventory {
+    if tells_of(packets, missing, inventory) {
+      is_status_of_packets(result.status, packets, inventory)
+    }
+  }
+
+  gaps = within([packets], missing)
+  Item {
+    name,
+    status: status_of(packets, missing),
+    packets: packets.size(),
+    archived: packets.size() - spans.total_size(gaps),
+    missing: gaps.map(gap => Gap { first: gap.start, last: gap.end - 1 }),
+    incomplete_calibrations: [],
+  }
+}
+
+fn observation_item(observation: Observation, missing: [Span]) -> Item {
   proved require are_apart(missing)
   claim result.name == observation.name
   claim every inventory: Inventory {
@@ -97,32 +118,16 @@ fn item_for(observation: Observation, missing: [Span]) -> Item {
     }
   }
 
-  gaps = within([observation.packets], missing)
-  Item {
-    name: observation.name,
-    status: status_of(observation, missing),
-    packets: observation.packets.size(),
-    archived: observation.packets.size() - spans.total_size(gaps),
-    missing: gaps.map(gap => Gap { first: gap.start, last: gap.end - 1 }),
-    incomplete_calibrations: observation.calibrations
-      .filter(calibration => lacks_any(calibration.packets, missing))
-      .map(calibration => calibration.name),
+  var item = Item(observation.name, observation.packets, missing)
+  lacking = observation.calibrations.filter(calibration => lacks_any(calibration.packets, missing))
+  item.incomplete_calibrations = lacking.map(calibration => calibration.name)
+  if observation.is_discarded {
+    item.status = :discarded
+  } else if item.status is :complete and not lacking.is_empty() {
+    item.status = :partial
   }
-}
 
-// A signal leaves only seconds for the catalog, so the inventory is read just once.
-fn missing_packets(mission: Mission, inventory: Inventory) -> List<Span> {
-  claim are_apart(result)
-  claim every one in mission.observations { tells_all_of(one, result, inventory) }
-  claim every one in mission.calibrations { tells_of(one.packets, result, inventory) }
-
-  used =
-    mission.observations.flat_map(one => one.calibrations.map(calibration => calibration.packets))
-  inventory.all_gaps(
-    mission.observations.map(one => one.packets)
-      + mission.calibrations.map(one => one.packets)
-      + used
-  )
+  item
 }
 
 pub fn Catalog.new(mission: Mission, inventory: Inventory) -> Catalog {
@@ -136,25 +141,14 @@ pub fn Catalog.new(mission: Mission, inventory: Inventory) -> Catalog {
   claim every at, calibration in mission.calibrations {
     item = result.calibrations[at]
     item.name == calibration.name
-      and item.status is not :discarded
-      and (item.status is :complete) == has_all(inventory, calibration.packets)
-      and (item.status is :unretrieved) == has_none(inventory, calibration.packets)
+      and is_status_of_packets(item.status, calibration.packets, inventory)
   }
 
-  missing = missing_packets(mission, inventory)
+  // A signal leaves only seconds for the catalog, so the inventory is read just once.
+  missing = inventory.all_gaps(listed_spans(mission))
   Catalog {
-    observations: mission.observations.map(observation => item_for(observation, missing)),
-    // A calibration is listed like an observation that needs no calibration of its own.
-    calibrations: mission.calibrations.map(calibration => {
-      alone = Observation {
-        name: calibration.name,
-        packets: calibration.packets,
-        priority: 0,
-        calibrations: [],
-      }
-
-      item_for(alone, missing)
-    }),
+    observations: mission.observations.map(one => observation_item(one, missing)),
+    calibrations: mission.calibrations.map(one => Item(one.name, one.packets, missing)),
   }
 }
 

@@ -47,6 +47,36 @@ pub spec fn is_listed(mission: Mission, packet: Int) -> Bool {
   is_wanted(mission, packet) or is_in_discarded(mission, packet)
 }
 
+// The calibration comes first, since any part of the observation needs that.
+pub fn needed_spans(observation: Observation) -> List<Span> {
+  claim every packet: Int { covers(result, packet) == needs(observation, packet) }
+
+  if observation.is_discarded { return [] }
+  observation.calibrations.map(calibration => calibration.packets) + [observation.packets]
+}
+
+// A mission file lists every calibration that an observation uses. But nothing in Mission's type
+// says so, and the proofs cover every Mission, so each observation brings its own as well.
+pub fn wanted_spans(mission: Mission) -> List<Span> {
+  claim every packet: Int { covers(result, packet) == is_wanted(mission, packet) }
+
+  spans.joined(
+    mission.observations.flat_map(observation => needed_spans(observation))
+      + mission.calibrations.map(calibration => calibration.packets)
+  )
+}
+
+pub fn listed_spans(mission: Mission) -> List<Span> {
+  claim every packet: Int { covers(result, packet) == is_listed(mission, packet) }
+
+  var listed = wanted_spans(mission)
+  for observation in mission.observations {
+    if observation.is_discarded { listed.push(observation.packets) }
+  }
+
+  listed
+}
+
 pub spec fn flags_listed_blocks(flags: [Bool], mission: Mission) -> Bool {
   flags.size == mission.recorder.packets.ceil_div(mission.recorder.packets_per_block)
     and every block, flag in flags {
@@ -125,7 +155,7 @@ pub fn Inventory.mark_all_archived(edit self, archived: [Span]) {
 }
 
 // Returns the runs of missing packets in `span`, in order.
-pub fn Inventory.gaps(self, span: Span) -> List<Span> {
+fn Inventory.gaps(self, span: Span) -> List<Span> {
   claim result.is_empty() == every packet in span.start..span.end { not @states[packet].is_missing }
   claim every packet: Int {
     covers(result, packet) == (span.has(packet) and is_missing(self, packet))

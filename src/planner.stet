@@ -1,6 +1,6 @@
 // Chooses what to ask for in a listening period. It takes it that whatever is in flight will
 // arrive, and leaves any losses to the plans for later periods.
-import ./inventory { Inventory, is_missing, is_wanted, needs }
+import ./inventory { Inventory, is_missing, is_wanted, needed_spans, needs, wanted_spans }
 import ./ledger { Ledger, can_book, is_in_flight }
 import ./mission { Mission, Observation, Period, Seconds }
 import ./selection { Budget, Selection, Turn, includes, was_offered_room, was_turned_down }
@@ -166,21 +166,12 @@ fn need_of(observation: Observation, open: [Span]) -> Need {
   proved require are_apart(open)
   claim is_need_of(result, observation)
 
-  turn = turn_of(observation)
+  turn = needed_spans(observation)
   gaps = within(spans.joined(turn), open)  // A calibration may lie inside its observation.
   Need { priority: observation.priority, turn, size: spans.total_size(gaps) }
 }
 
-// The calibration comes first, since any part of the observation needs that.
-fn turn_of(observation: Observation) -> Turn {
-  claim every packet: Int { covers(result, packet) == needs(observation, packet) }
-
-  if observation.is_discarded { return [] }
-  observation.calibrations.map(calibration => calibration.packets) + [observation.packets]
-}
-
-// Returns the wanted packets that are missing and not in flight. It looks at each packet once,
-// however many observations share it.
+// Returns the wanted packets that are missing and not in flight.
 fn open_gaps(mission: Mission, inventory: Inventory, in_flight: [Span]) -> List<Span> {
   proved require are_apart(in_flight)
   claim are_apart(result)
@@ -191,19 +182,7 @@ fn open_gaps(mission: Mission, inventory: Inventory, in_flight: [Span]) -> List<
         and not covers(in_flight, packet))
   }
 
-  wanted = spans.joined(
-    mission.observations.flat_map(observation => turn_of(observation))
-      + mission.calibrations.map(calibration => calibration.packets)
-  )
-
-  prove every packet: Int { covers(wanted, packet) == is_wanted(mission, packet) }
-
-  waiting = wanted.flat_map(span => span.without(in_flight))
-  prove every packet: Int {
-    covers(waiting, packet) == (covers(wanted, packet) and not covers(in_flight, packet))
-  }
-
-  spans.joined(waiting.flat_map(span => inventory.gaps(span)))
+  inventory.all_gaps(spans.difference(wanted_spans(mission), in_flight))
 }
 
 // Pools this period with all the later ones. That's exact for the last period. Before it, it's
