@@ -65,10 +65,10 @@ pub fn plan(
 
   // Those that were served have no room for more, so this serves the ones that can't be finished.
   var selection = first.selection
-  selection.add_what_fits_of(ranked, open)
+  selection.fill_turn_by_turn(ranked, open)
 
   // Only a calibration that no observation needs can add anything here.
-  selection.add_what_fits_of(mission.calibrations.map(calibration => [calibration.packets]), open)
+  selection.fill_turn_by_turn(mission.calibrations.map(calibration => [calibration.packets]), open)
 
   selection.ranges
 }
@@ -128,11 +128,11 @@ fn serve_finishable(
 
   // Those that the outlook takes are offered this period in the same order.
   claim any Selection.add_whole_turns(_, judged, _) returned finishable {
-    judged == ranked and Selection.add_what_fits_of(_, finishable, open, _) called
+    judged == ranked and Selection.fill_turn_by_turn(_, finishable, open, _) called
   }
 
   var selection = Selection(budget), outlook = Selection(remaining)
-  selection.add_what_fits_of(outlook.add_whole_turns(ranked, open), open, later)
+  selection.fill_turn_by_turn(outlook.add_whole_turns(ranked, open), open, later)
   FirstTurn { selection, outlook }
 }
 

@@ -1,5 +1,6 @@
 // Merges gaps into a few commands. A command asks for one run of packets, so one that covers two
 // gaps also spends capacity on all that lies between them.
+import ./lookahead { Merit }
 import ./mission { Period }
 import ./spans { Boundary, Span, are_apart, covers, max_packets, within }
 
@@ -86,7 +87,7 @@ spec fn found_no_room(judge: Selection, turn: Turn, open: [Span]) -> Bool {
 // The turn's gaps were offered whatever room there was, or were all found to be out of reach.
 pub spec fn was_offered_room(turn: Turn, open: [Span]) -> Bool {
   Selection.can_reach(_, turn, open, _) returned false
-    or any Selection.add_what_fits(_, gaps, _) returned _ { are_gaps_of(gaps, turn, open) }
+    or any Selection.fill_in_best_order(_, gaps, _) returned _ { are_gaps_of(gaps, turn, open) }
 }
 
 spec fn are_gaps_of(gaps: [Span], turn: Turn, open: [Span]) -> Bool {
@@ -135,7 +136,7 @@ fn Selection.reach(self) -> List<Span> {
 
 // Does as `add_all` would for each turn in order, and returns the turns that it added.
 //
-// A try costs a whole cover, and there may be thousands of turns. So this and `add_what_fits_of`
+// A try costs a whole cover, and there may be thousands of turns. So this and `fill_turn_by_turn`
 // drop the turns that plainly have no room, try the rest together, and halve them if that fails.
 pub fn Selection.add_whole_turns(edit self, turns: [Turn], open: [Span]) -> List<Turn> {
   proved require are_apart(open)
@@ -200,8 +201,8 @@ fn Selection.may_fit(self, turn: Turn, open: [Span], prices: [Int], spare: Int) 
   prices.all(price => @least_cost(parts, price) <= spare)
 }
 
-// Does as `add_what_fits` would for each turn in order.
-pub fn Selection.add_what_fits_of(edit self, turns: [Turn], open: [Span], later: [Period] = []) {
+// Does as `fill_in_best_order` would for each turn in order.
+pub fn Selection.fill_turn_by_turn(edit self, turns: [Turn], open: [Span], later: [Period] = []) {
   proved require are_apart(open)
   claim grows_from(old self, self, turns, open)
   claim every turn in turns { includes(self, turn, open) or was_offered_room(turn, open) }
@@ -216,11 +217,11 @@ pub fn Selection.add_what_fits_of(edit self, turns: [Turn], open: [Span], later:
   }
 
   if left is [only] {
-    @add_what_fits(within(only, open), later)
+    @fill_in_best_order(within(only, open), later)
   } else if not @add_all(gaps_of_all(left, open)) {
     half = left.size / 2
-    @add_what_fits_of(left[..half], open, later)
-    @add_what_fits_of(left[half..], open, later)
+    @fill_turn_by_turn(left[..half], open, later)
+    @fill_turn_by_turn(left[half..], open, later)
   }
 }
 
@@ -303,7 +304,7 @@ fn Selection.add_all(edit self, gaps: [Span]) -> Bool {
 }
 
 // Adds as much of the gaps as it can. It keeps to their order, unless another has more merit.
-fn Selection.add_what_fits(edit self, gaps: [Span], later: [Period] = []) {
+fn Selection.fill_in_best_order(edit self, gaps: [Span], later: [Period] = []) {
   claim grows_by(old self, self, gaps)
 
   if @add_all(gaps) { return }
@@ -332,44 +333,18 @@ fn Selection.extended(self, gaps: [Span]) -> Selection {
   claim grows_by(self, result, gaps)
 
   var grown = copy self
-  grown.add_in_turn(gaps)
+  grown.fill_in_given_order(gaps)
   grown
 }
 
-// It matters most that the later periods can surely carry the rest of the gaps, next that they have
-// the commands and capacity for it between them, and last how much is carried now.
-fn Selection.merit(self, gaps: [Span], later: [Period]) -> (Bool, Bool, Int) {
-  rest = gaps.flat_map(gap => gap.without(@ranges))
-  usable = later.filter(period => period.commands > 0)
-  has_enough = rest.size <= usable.sum(period => Int(period.commands))
-    and spans.total_size(rest) <= usable.sum(period => Int(period.capacity))
-
-  (can_carry_in_order(usable, rest), has_enough, spans.total_size(@gaps))
+fn Selection.merit(self, gaps: [Span], later: [Period]) -> Merit {
+  Merit(@gaps, gaps.flat_map(gap => gap.without(@ranges)), later)
 }
 
-// Would the periods carry all of the gaps, if they asked for one after another with no bridges?
-fn can_carry_in_order(periods: [Period], gaps: [Span]) -> Bool {
-  var sizes = gaps.map(gap => gap.size()).reversed()
-  for period in periods {
-    var capacity = Int(period.capacity)
-    for _ in 0..period.commands {
-      size = sizes.pop() else return true
-      if size > capacity {
-        sizes.push(size - capacity)
-        break
-      }
-
-      capacity -= size
-    }
-  }
-
-  sizes.is_empty()
-}
-
-// Adds as much of each candidate as still fits. Trying a gap costs a whole cover, and a lossy link
-// leaves tens of thousands of them. So each round adds as many of the next ones as fit together,
-// and then drops those that are out of reach.
-fn Selection.add_in_turn(edit self, gaps: [Span]) {
+// Adds as much of each gap as still fits, from the first to the last. Trying a gap costs a whole
+// cover, and a lossy link leaves tens of thousands of them. So each round adds as many of the next
+// ones as fit together, and then drops those that are out of reach.
+fn Selection.fill_in_given_order(edit self, gaps: [Span]) {
   claim grows_by(old self, self, gaps)
 
   var left = copy gaps

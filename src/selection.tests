@@ -19,9 +19,9 @@ test "a command doesn't reach across a packet that's in flight" {
 
 test "a gap that's too long gives up the end that's farther from a command" {
   var selection = selection_of(10, 1)
-  selection.add_what_fits([Span(50, 53)])
+  selection.fill_in_best_order([Span(50, 53)])
   (gap, expected) = each((Span(0, 48), Span(43, 53)), (Span(55, 90), Span(50, 60)))
-  selection.add_what_fits([gap])
+  selection.fill_in_best_order([gap])
   expect selection.ranges == [expected]
 }
 
@@ -100,7 +100,7 @@ test "a packet is left out only if there's no room for it, and reach knows which
 
   var selection = selection_of(capacity, commands, in_flight)
   for gaps in turns {
-    selection.add_what_fits(gaps)
+    selection.fill_in_best_order(gaps)
     reach = selection.reach()
     for packet in numbers_in(Span(0, 40).without(in_flight)) {
       expect reach.any(part => part.has(packet))
@@ -135,13 +135,13 @@ test "taking turns together gives what taking them one by one does" (
   var whole = copy empty, partial = copy empty, added = List<Turn>()
   for turn in turns {
     if whole.add_all(turn) { added.push(turn) }
-    partial.add_what_fits(turn)
+    partial.fill_in_best_order(turn)
   }
 
   var together = copy empty
   expect together.add_whole_turns(turns, open) == added and together == whole
 
   together = empty
-  together.add_what_fits_of(turns, open)
+  together.fill_turn_by_turn(turns, open)
   expect together == partial
 }
