@@ -2,9 +2,13 @@
 // arrive, and leaves any losses to the plans for later periods.
 import ./inventory { Inventory, is_missing, is_wanted, needed_spans, needs, wanted_spans }
 import ./ledger { Ledger, can_book, is_in_flight }
+import ./merging { Budget }
 import ./mission { Mission, Observation, Period, Seconds }
-import ./selection { Budget, Selection, Turn, includes, was_offered_room, was_turned_down }
+import ./selection { Selection }
 import ./spans { Span, are_apart, covers, within }
+import ./turn_taking {
+  Turn, add_whole_turns, fill_turn_by_turn, includes, was_offered_room, was_turned_down,
+}
 
 // `size` is how many of the turn's packets there still are to ask for.
 type Need { priority: Int, turn: Turn, size: Int }
@@ -65,10 +69,14 @@ pub fn plan(
 
   // Those that were served have no room for more, so this serves the ones that can't be finished.
   var selection = first.selection
-  selection.fill_turn_by_turn(ranked, open)
+  fill_turn_by_turn(edit selection, ranked, open)
 
   // Only a calibration that no observation needs can add anything here.
-  selection.fill_turn_by_turn(mission.calibrations.map(calibration => [calibration.packets]), open)
+  fill_turn_by_turn(
+    edit selection,
+    mission.calibrations.map(calibration => [calibration.packets]),
+    open,
+  )
 
   selection.ranges
 }
@@ -127,12 +135,12 @@ fn serve_finishable(
   }
 
   // Those that the outlook takes are offered this period in the same order.
-  claim any Selection.add_whole_turns(_, judged, _) returned finishable {
-    judged == ranked and Selection.fill_turn_by_turn(_, finishable, open, _) called
+  claim any add_whole_turns(_, judged, _) returned finishable {
+    judged == ranked and fill_turn_by_turn(_, finishable, open, _) called
   }
 
   var selection = Selection(budget), outlook = Selection(remaining)
-  selection.fill_turn_by_turn(outlook.add_whole_turns(ranked, open), open, later)
+  fill_turn_by_turn(edit selection, add_whole_turns(edit outlook, ranked, open), open, later)
   FirstTurn { selection, outlook }
 }
 

@@ -1,5 +1,6 @@
 import random
 import ./audit { Room, check_turns }
+import ./turn_taking { Turn, add_whole_turns, fill_turn_by_turn }
 
 fn selection_of(capacity: Size, commands: Size, in_flight: [Span] = []) -> Selection {
   Selection(Budget { capacity, commands, in_flight })
@@ -139,9 +140,9 @@ test "taking turns together gives what taking them one by one does" (
   }
 
   var together = copy empty
-  expect together.add_whole_turns(turns, open) == added and together == whole
+  expect add_whole_turns(edit together, turns, open) == added and together == whole
 
   together = empty
-  together.fill_turn_by_turn(turns, open)
+  fill_turn_by_turn(edit together, turns, open)
   expect together == partial
 }
