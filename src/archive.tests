@@ -1,9 +1,10 @@
 import system { FakeDisk }
+import ./guarded_file { FileStates, StatesByName }
 import ./ledger { Ledger }
 import ./samples { mission_with, period }
 import ./spans { Span }
 
-with Fs, Disk, FileInfo, FileControl = FakeDisk.new()
+with Fs, Disk, FileInfo, FileControl = FakeDisk.new(), FileStates = StatesByName()
 
 const first = Packet { number: 7, payload: [1, 2] }
 const second = Packet { number: 3, payload: [3, 4] }

@@ -11,56 +11,60 @@ pub Tampered is Shown {
   }
 }
 
-// A write that fails may leave the file at any size between the two.
+// An intact file has one size, except that a write which fails may leave it anywhere in a range.
 data Extent { least: Size, most: Size }
 
-// The tasks share each file, so its extent is kept here. One that was tampered with has none.
-type Extents { by_key: Map<tasks.Notify, Extent> = Map() }
+type FileState = intact(Extent) | tampered
 
-fn Extents.get(self, key: tasks.Notify) -> Extent? { @by_key.get(key) }
+// The periods' tasks share each GuardedFile, so they can't edit it. What changes about a file is
+// kept in this port instead, by its name. Each run provides its own, for the files of its folder.
+pub shared port FileStates = StatesByName { get, set }
 
-fn Extents.set(edit self, key: tasks.Notify, extent: Extent) { @by_key[key] = extent }
+pub type StatesByName { states: Map<Text, FileState> }
 
-fn Extents.forget(edit self, key: tasks.Notify) { _ = @by_key.swap_remove(key) }
+pub fn StatesByName.new() -> StatesByName { StatesByName { states: Map() } }
 
-pub shared port Expected = Extents { get, set, forget }
-
-default Expected = Extents {}
-
-pub type GuardedFile {
-  pub readonly file: io.File,
-  name: Text,
-  identity: io.Stat,
-  key: tasks.Notify,
+fn StatesByName.get(self, name: Str) -> FileState {
+  @states.get(name) else panic("a file is given a state when it's opened")
 }
+
+fn StatesByName.set(edit self, name: Str, state: FileState) { @states[name] = state }
+
+pub type GuardedFile { pub readonly file: io.File, name: Text, identity: io.Stat }
 
 // Opens a file that has to be there, and should have this size. Opening it changes nothing.
 pub fn GuardedFile.open(folder: io.Folder, name: Str, size: Size) -> GuardedFile {
   claim before io.Folder.open_to_write(_, _, create, _, _) { not create }
 
   file = folder.open_to_write(name, create: false)
-  (identity, key) = (file.stat(), tasks.Notify.new())
-  Expected.set(key, Extent { least: size, most: size })
-  GuardedFile { file, name, identity, key }
+  identity = file.stat()
+  FileStates.set(name, :intact(Extent { least: size, most: size }))
+  GuardedFile { file, name, identity }
 }
 
-fn GuardedFile.extent(self) -> Extent { Expected.get(@key) else @fail_tampered() }
+fn GuardedFile.extent(self) -> Extent {
+  match FileStates.get(@name) {
+    :intact(extent) => extent
+    :tampered => @fail_tampered()
+  }
+}
 
 fn GuardedFile.fail_tampered(self) -> never {
-  Expected.forget(@key)
+  FileStates.set(@name, :tampered)
   fail Tampered { name: @name }
 }
 
 pub fn GuardedFile.size(self) -> Size { @extent().least }
 
-// Fails unless the folder has this file as the run left it. Once that's so, it fails for good.
+// Fails unless the folder has this file as the run left it. Once it's been tampered with, it
+// fails for good.
 pub fn GuardedFile.check(self, folder: io.Folder) {
   claim if succeeds {
     last io.Folder.stat(within, name) returned some(found)
       and identical(within, folder)
       and name == @name
       and found.is_same_file(@identity)
-      and last Expected.get(@key) returned some(extent)
+      and last FileStates.get(@name) returned :intact(extent)
       and extent.least <= found.size <= extent.most
   }
 
@@ -97,12 +101,12 @@ pub fn GuardedFile.cut_to(self, folder: io.Folder, size: Size) {
 fn GuardedFile.change(self, folder: io.Folder, kept: Size, size: Size, write: fn() fails io.Error) {
   ending = @bytes_before(kept)
   @check(folder)
-  Expected.set(@key, Extent { least: kept, most: max(size, @size()) })
+  FileStates.set(@name, :intact(Extent { least: kept, most: max(size, @size()) }))
   write()
 
   // If the file was cut just after the check, the write has filled it out with zeros.
   if @bytes_before(kept) != ending { @fail_tampered() }
-  Expected.set(@key, Extent { least: size, most: size })
+  FileStates.set(@name, :intact(Extent { least: size, most: size }))
   @file.sync()
 }
 

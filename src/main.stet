@@ -9,7 +9,7 @@ import tasks
 import ./archive { Archive }
 import ./catalog { Catalog }
 import ./ground { Ground, Records }
-import ./guarded_file { Tampered }
+import ./guarded_file { FileStates, StatesByName, Tampered }
 import ./history { History }
 import ./inventory { Inventory }
 import ./link
@@ -175,24 +175,26 @@ fn main() -> u8 {
   source = io.read(options.mission.path()) catch e { return report_error(2, "{e}") }
   mission = mission_file.parse(source) catch e { return report_error(2, e.reason) }
   (folder, until) = (options.archive.path(), options.until?.seconds)
-  (archive, past) = {
-    if options.resume {
-      Archive.resume(folder, mission, until)
-    } else {
-      (Archive.create(folder, mission), History([]))
+  with FileStates = StatesByName() {
+    (archive, past) = {
+      if options.resume {
+        Archive.resume(folder, mission, until)
+      } else {
+        (Archive.create(folder, mission), History([]))
+      }
+    } catch e {
+      return report_error(if e is Tampered(_) { 1 } else { 2 }, "{e}")
     }
-  } catch e {
-    return report_error(if e is Tampered(_) { 1 } else { 2 }, "{e}")
-  }
 
-  playback = Playback {
-    mission,
-    archive,
-    past,
-    until,
-    speed: options.speed,
-    shows_timeline: options.timeline,
-  }
+    playback = Playback {
+      mission,
+      archive,
+      past,
+      until,
+      speed: options.speed,
+      shows_timeline: options.timeline,
+    }
 
-  play_and_catalog(playback, options.resume)
+    play_and_catalog(playback, options.resume)
+  }
 }

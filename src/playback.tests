@@ -3,6 +3,7 @@ import system { FakeDisk, FakeStdout }
 import ./audit { check_choices, check_order_times, check_timeline }
 import ./catalog { Catalog }
 import ./ground { Records }
+import ./guarded_file { FileStates, StatesByName }
 import ./spacecraft
 
 with Fs, Disk, FileInfo, FileControl = FakeDisk.new(), Stdout = FakeStdout.new()
@@ -11,19 +12,21 @@ pub data Outcome { timeline: Text, catalog: Catalog }
 
 // Runs the folder's playback, and starts one if there's none.
 pub fn fly(mission: Mission, folder: Path, until: Seconds? = none) -> Outcome {
-  (archive, past) = if io.exists(folder) {
-    var (resumed, earlier) = Archive.resume(folder, mission, until)
-    resumed.begin_run(earlier, mission)
-    (resumed, earlier)
-  } else {
-    (Archive.create(folder, mission), History([]))
-  }
+  with FileStates = StatesByName() {
+    (archive, past) = if io.exists(folder) {
+      var (resumed, earlier) = Archive.resume(folder, mission, until)
+      resumed.begin_run(earlier, mission)
+      (resumed, earlier)
+    } else {
+      (Archive.create(folder, mission), History([]))
+    }
 
-  printed = timeline().size
-  playback = Playback { mission, archive, past, until, speed: none, shows_timeline: true }
-  with Ground = Records(mission, playback.past) {
-    playback.run()
-    Outcome { timeline: timeline()[printed..], catalog: Ground.catalog() }
+    printed = timeline().size
+    playback = Playback { mission, archive, past, until, speed: none, shows_timeline: true }
+    with Ground = Records(mission, playback.past) {
+      playback.run()
+      Outcome { timeline: timeline()[printed..], catalog: Ground.catalog() }
+    }
   }
 }
 
