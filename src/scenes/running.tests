@@ -1,7 +1,10 @@
 // How a run starts and ends.
-import server/scenarios { CommandResult, read_file_bytes, run_command, start_command, write_file }
+import io
+import server/scenarios {
+  CommandResult, read_file_bytes, run_command, set_disk_fault, start_command, write_file,
+}
 import /src/catalog { Gap }
-import /src/main { files_in, saved_catalog, with_mission }
+import /src/main { expect_output, files_in, from_outside, saved_catalog, with_mission }
 import ./missions {
   small_archive_size, small_mission, small_summary, start_and_wait_for_first_period,
 }
@@ -43,5 +46,18 @@ test "a timeline that can't be written stops the playback" with scenarios {
     process.close_output()
     expect process.wait_for_exit(1m) == 1
     expect process.stderr().contains("the playback stopped") and saved_catalog() is not none
+  })
+}
+
+test "a new playback that can't make its first writes exits with 2, and has no catalog"
+    with scenarios {
+  with_mission(small_mission, () => {
+    from_outside(() => io.make_folders("out"))
+    set_disk_fault(:full)
+    run = run_command("mission.json out")
+    expect run.exit_code == 2 and run.stderr.contains("journal") and run.stdout == ""
+
+    set_disk_fault(:ok)
+    expect_output("mission.json out", small_summary)
   })
 }
