@@ -10,13 +10,18 @@ import ./mission { Mission, Recorder, Seconds }
 import ./packets { Packet, frame_overhead, intact_packet }
 import ./spans { total_size }
 
-// The folder is kept open, since its path may come to lead to another playback's.
-pub type Archive {
+// A playback's folder, which this run has to itself. It's kept open, since its path may come to
+// lead to another playback's. It has the files that the run has opened so far, so that they can be
+// checked for the catalog even if `begin_run` fails partway.
+pub type LockedFolder {
   folder: io.Folder,
   lock: io.Lock,
-  frames: GuardedFile? = none,  // Both are there once `begin_run` has succeeded.
+  frames: GuardedFile? = none,
   journal: GuardedFile? = none,
 }
+
+// The folder of a run that has begun. It always has both files.
+pub type Archive { folder: read io.Folder, frames: read GuardedFile, journal: read GuardedFile }
 
 const catalog_name = "catalog.json"
 const frames_name = "packets.bin"
@@ -33,7 +38,7 @@ fn lock_folder(folder: io.Folder) -> io.Lock {
 }
 
 // Fails if the folder has any of an earlier playback's files, which may be the only copy.
-pub fn Archive.create(path: Path, mission: Mission) -> Archive {
+pub fn LockedFolder.create(path: Path) -> LockedFolder {
   io.make_folders(path)
   folder = io.Folder.open_to_edit(path)
   lock = lock_folder(folder)
@@ -41,13 +46,15 @@ pub fn Archive.create(path: Path, mission: Mission) -> Archive {
     if folder.exists(name) { fail folder.error(name, :exists) }
   }
 
-  var archive = Archive { folder, lock }
-  archive.begin_run(History([]), mission)
-  archive
+  LockedFolder { folder, lock }
 }
 
-// Opens the folder's playback, if it can carry on with this mission. `begin_run` has to come next.
-pub fn Archive.resume(path: Path, mission: Mission, until: Seconds?) -> (Archive, History) {
+// Opens the folder's playback, if it can carry on with this mission.
+pub fn LockedFolder.resume(
+  path: Path,
+  mission: Mission,
+  until: Seconds?,
+) -> (LockedFolder, History) {
   // It writes nothing, so the folder of a resume that's refused is as it was.
   claim never uses files except [
     files.read,
@@ -75,7 +82,7 @@ pub fn Archive.resume(path: Path, mission: Mission, until: Seconds?) -> (Archive
   past.check_plan(mission, until)
   check_archived(frames, past, mission.recorder)
   check_uncounted(size, past, mission)
-  (Archive { folder, lock, frames, journal: record }, past)
+  (LockedFolder { folder, lock, frames, journal: record }, past)
 }
 
 fn open_existing(folder: io.Folder, name: Str) -> GuardedFile? {
@@ -125,9 +132,9 @@ fn check_uncounted(size: Int, past: History, mission: Mission) {
   }
 }
 
-// Makes a run's first writes. If it fails, nothing may be recorded or stored.
-pub fn Archive.begin_run(edit self, past: History, mission: Mission) {
-  claim if succeeds { @frames is not none and @journal is not none }
+// Makes a run's first writes.
+pub fn LockedFolder.begin_run(edit self, past: History, mission: Mission) {
+  claim if succeeds { has_both_files(self) }
 
   // All that it cuts off is what the journal doesn't count.
   claim before GuardedFile.cut_to(_, _, size) { size == counted_size(past, mission.recorder) }
@@ -139,7 +146,7 @@ pub fn Archive.begin_run(edit self, past: History, mission: Mission) {
 
   // The journal is written afresh, since its last line may be torn or not yet on the disk. It comes
   // before packets.bin, or a crash could leave a used folder with nothing to resume.
-  @journal = none
+  @journal = none  // Saving replaces the old file even if it then fails, and that isn't tampering.
   @folder.save(journal_name, text)
   @journal = GuardedFile.open(@folder, journal_name, text.size)
   if @frames is none {
@@ -148,24 +155,42 @@ pub fn Archive.begin_run(edit self, past: History, mission: Mission) {
   }
 
   // Any further frames were never counted. Their answer is still in flight, and brings them again.
-  begun(@frames).cut_to(@folder, counted_size(past, mission.recorder))
+  @archive().frames.cut_to(@folder, counted_size(past, mission.recorder))
 }
 
-fn begun(file: GuardedFile?) -> read GuardedFile {
-  file else panic("`begin_run` has made both files")
+pub spec fn has_both_files(folder: LockedFolder) -> Bool {
+  folder.frames is not none and folder.journal is not none
+}
+
+pub fn LockedFolder.archive(self) -> Archive {
+  proved require has_both_files(self)
+
+  some(frames) = @frames else panic("every caller proves that the run has begun")
+  some(record) = @journal else panic("every caller proves that the run has begun")
+  Archive { folder: @folder, frames, journal: record }
 }
 
 // These two fail if something else has shortened, lengthened, removed or replaced the file.
-pub fn Archive.check_frames(self) {
+pub fn LockedFolder.check_frames(self) {
   claim if succeeds and @frames is some(file) { GuardedFile.check(file, @folder) returned _ }
 
   if @frames is some(file) { file.check(@folder) }
 }
 
-pub fn Archive.check_journal(self) {
+pub fn LockedFolder.check_journal(self) {
   claim if succeeds and @journal is some(file) { GuardedFile.check(file, @folder) returned _ }
 
   if @journal is some(file) { file.check(@folder) }
+}
+
+pub fn LockedFolder.save_catalog(self, catalog: Catalog) {
+  claim before io.Folder.save(folder, name, text, _, _) {
+    identical(folder, @folder) and name == catalog_name and json.means(text, catalog)
+  }
+
+  claim if succeeds { io.Folder.save returned _ }
+
+  @folder.save(catalog_name, json.pretty(json.encode(catalog)) + "\n")
 }
 
 // Once this returns, the entry survives a power cut. If it fails, nothing more may be recorded.
@@ -173,17 +198,13 @@ pub fn Archive.record(self, entry: Entry) {
   claim if succeeds { GuardedFile.add returned _ }
   claim GuardedFile.add.calls.size <= 1
   claim before GuardedFile.add(file, _, bytes) {
-    @journal is some(own)
-      and identical(file, own)
-      and last Entry.line(entry, _) returned line
-      and bytes == line.bytes
+    identical(file, @journal) and last Entry.line(entry, _) returned line and bytes == line.bytes
   }
 
   claim never uses files except [files.read, GuardedFile.add]
 
-  @check_frames()
-  file = begun(@journal)
-  file.add(@folder, entry.line(file.size()))
+  @frames.check(@folder)
+  @journal.add(@folder, entry.line(@journal.size()))
 }
 
 // Once this returns, the packets survive a power cut. If it fails, the file may end in part of a
@@ -193,23 +214,21 @@ pub fn Archive.store(self, batch: [Packet]) {
   claim if succeeds { GuardedFile.add returned _ }
   claim GuardedFile.add.calls.size <= 1
   claim before GuardedFile.add(file, _, bytes) {
-    @frames is some(own)
-      and identical(file, own)
-      and bytes == batch.flat_map(packet => packet.frame())
+    identical(file, @frames) and bytes == batch.flat_map(packet => packet.frame())
   }
 
   claim never uses files except [files.read, GuardedFile.add]
 
-  @check_journal()
-  begun(@frames).add(@folder, batch.flat_map(packet => packet.frame()))
+  @journal.check(@folder)
+  @frames.add(@folder, batch.flat_map(packet => packet.frame()))
 }
 
-pub fn Archive.save_catalog(self, catalog: Catalog) {
-  claim before io.Folder.save(folder, name, text, _, _) {
-    identical(folder, @folder) and name == catalog_name and json.means(text, catalog)
+pub fn Archive.check_files(self) {
+  claim if succeeds {
+    GuardedFile.check(@journal, @folder) returned _
+      and GuardedFile.check(@frames, @folder) returned _
   }
 
-  claim if succeeds { io.Folder.save returned _ }
-
-  @folder.save(catalog_name, json.pretty(json.encode(catalog)) + "\n")
+  @journal.check(@folder)
+  @frames.check(@folder)
 }

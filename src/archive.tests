@@ -15,14 +15,16 @@ const sample = Mission {
 }
 
 test "stored packets and entries survive a power cut, and a second playback" {
-  archive = Archive.create("out/pluto", sample)
+  var folder = LockedFolder.create("out/pluto")
+  folder.begin_run(History([]), sample)
+  archive = folder.archive()
   archive.store([first])
   archive.store([second])
   archive.record(Entry { time: 9, event: :run_ended })
-  _ = take archive
+  _ = take folder
   Disk.restart(each(0..9))
 
-  expect Archive.create("out/pluto", sample) fails io.Error { reason: :exists, .. }
+  expect LockedFolder.create("out/pluto") fails io.Error { reason: :exists, .. }
   expect io.read("out/pluto/packets.bin") == first.frame() + second.frame()
   expect journal.parse(io.read("out/pluto/journal")).map(entry => entry.time) == [0, 9]
 }
@@ -31,19 +33,22 @@ test "a file that has one of the archive's names isn't overwritten" {
   name = each("catalog.json", "packets.bin", "journal")
   io.make_folders("out")
   io.save("out/{name}", "mine")
-  expect Archive.create("out", sample) fails io.Error { reason: :exists, .. }
+  expect LockedFolder.create("out") fails io.Error { reason: :exists, .. }
   expect io.list_names("out") == [name]
 }
 
 test "a folder is locked while its archive is open" {
-  _archive = Archive.create("out", sample)
-  expect Archive.create("out", sample) fails InUse {}
+  var folder = LockedFolder.create("out")
+  folder.begin_run(History([]), sample)
+  expect LockedFolder.create("out") fails InUse {}
 }
 
 // Leaves a playback that has counted `first` as archived, and has three more frames in flight, with
 // these bytes in packets.bin.
 fn stop_with(frames: [u8]) {
-  archive = Archive.create("out", sample)
+  var folder = LockedFolder.create("out")
+  folder.begin_run(History([]), sample)
+  archive = folder.archive()
   var booked = Ledger(sample.light_time, sample.periods)
   archive.record(Entry {
     time: 0,
@@ -51,7 +56,7 @@ fn stop_with(frames: [u8]) {
   })
 
   archive.record(Entry { time: 1010, event: :answered([Span(7, 8)]) })
-  begun(archive.frames).add(archive.folder, frames)
+  archive.frames.add(archive.folder, frames)
 }
 
 test "a resume cuts off what was never counted, and adds to the rest" {
@@ -59,10 +64,11 @@ test "a resume cuts off what was never counted, and adds to the rest" {
   stop_with(first.frame() + tail)
   io.save("out/journal", io.read("out/journal") + "12ab".bytes)
 
-  var (archive, past) = Archive.resume("out", sample, none)
-  archive.begin_run(past, sample)
+  var (folder, past) = LockedFolder.resume("out", sample, none)
+  folder.begin_run(past, sample)
+  archive = folder.archive()
   expect past.time() == 1010 and past.archived() == [Span(7, 8)]
-  expect Archive.resume("out", sample, none) fails InUse {}
+  expect LockedFolder.resume("out", sample, none) fails InUse {}
 
   archive.store([second])
   archive.record(Entry { time: 1020, event: :run_ended })
@@ -74,7 +80,7 @@ test "a resume is refused if an archived packet is missing or damaged" {
   frames: List<u8> = each([], copy first.frame()[..9], first.frame()[..9] + [0], second.frame())
   stop_with(frames)
   before = copy Fs.files
-  expect Archive.resume("out", sample, none) fails CannotResume {
+  expect LockedFolder.resume("out", sample, none) fails CannotResume {
     reason: "packet 7 was archived, but is missing from packets.bin, or damaged",
   }
 
@@ -84,12 +90,17 @@ test "a resume is refused if an archived packet is missing or damaged" {
 test "packets.bin may be missing only if nothing was archived" {
   stop_with([])
   io.remove("out/packets.bin")
-  expect Archive.resume("out", sample, none) fails CannotResume { reason: "packets.bin is missing" }
+  expect LockedFolder.resume("out", sample, none) fails CannotResume {
+    reason: "packets.bin is missing",
+  }
+
   expect not io.exists("out/packets.bin")
 
-  _ = Archive.create("new", sample)
+  var unused = LockedFolder.create("new")
+  unused.begin_run(History([]), sample)
+  _ = take unused
   io.remove("new/packets.bin")
-  var (archive, past) = Archive.resume("new", sample, none)
-  archive.begin_run(past, sample)
+  var (folder, past) = LockedFolder.resume("new", sample, none)
+  folder.begin_run(past, sample)
   expect io.read("new/packets.bin") == []
 }

@@ -4,16 +4,16 @@
 import cli
 import io
 import sockets
-import system
-import tasks
-import ./archive { Archive }
+import unix
+import ./archive { Archive, LockedFolder }
 import ./catalog { Catalog }
+import ./ending { Ending, attempt, exit_code, report }
 import ./ground { Ground, Records }
 import ./guarded_file { FileStates, StatesByName, Tampered }
 import ./history { History }
 import ./inventory { Inventory }
 import ./link
-import ./mission { time_text }
+import ./mission { Mission, time_text }
 import ./mission_clock { Speed }
 import ./mission_file { Time }
 import ./playback { Playback }
@@ -28,19 +28,19 @@ claim never uses Playback.send_requests except [Playback.run_period]
 claim never uses Playback.end_period except [Playback.run_period]
 claim never uses Inventory.mark_archived except [Playback.archive_arrivals]
 claim never uses Inventory.mark_all_archived except [Records.new]
-claim never uses Archive.begin_run except [Archive.create, play]
+claim never uses LockedFolder.begin_run except [run]
 claim never uses Archive.record except [Playback.run]
 claim never uses Archive.store except [Playback.archive_arrivals]
-claim never uses Archive.save_catalog except [play_and_catalog]
+claim never uses LockedFolder.save_catalog except [publish]
 
 claim never uses files except [
   files.read,
-  Archive.create,
-  Archive.resume,
-  Archive.begin_run,
+  LockedFolder.create,
+  LockedFolder.resume,
+  LockedFolder.begin_run,
   Archive.record,
   Archive.store,
-  Archive.save_catalog,
+  LockedFolder.save_catalog,
 ]
 
 // A path may come to lead elsewhere, so all that's written goes through a folder that's opened
@@ -71,130 +71,135 @@ Options is cli.Cli {
   mission as "MISSION", archive as "ARCHIVE", until as "--until TIME"
 }
 
-fn report_error(exit_code: u8, message: Str) -> u8 {
-  io.report(exit_code, "flyby: {system.unquoted_line(message)}")
-}
+fn main() -> u8 {
+  claim io.Folder.open_to_edit.calls.size <= 1
 
-fn play(edit playback: Playback, is_resume: Bool) -> u8 {
-  claim before Archive.begin_run(_, past, mission) {
-    is_resume and identical(past, old playback.past) and identical(mission, old playback.mission)
+  // A resume doesn't exit with 2 once it has begun to write, and nor does any run that has played.
+  claim if result == 2 {
+    play_until_signal never called
+      and (LockedFolder.resume never called or LockedFolder.begin_run never called)
   }
 
-  {
-    if is_resume { playback.archive.begin_run(playback.past, playback.mission) }
-    playback.run()
-  } catch e {
-    if e is Tampered(_) { return 1 }  // The checks before the catalog say which files.
+  options = cli.read<Options>("flyby") catch e { return cli.report(e) }
+  with FileStates = StatesByName() { exit_code(attempt(:starting, () => run(options))) }
+}
 
-    // A signal also makes file calls fail, which isn't the disk's fault.
-    return report_error(
-      1,
-      if tasks.is_canceled() {
-        "the playback was interrupted"
-      } else {
-        "the playback stopped: {e}"
-      },
-    )
+// Fails only if the playback can't start or resume.
+fn run(options: Options) -> Ending {
+  // Nothing is written until the folder has passed its checks, and the run goes by what was
+  // checked.
+  claim before LockedFolder.begin_run(_, past, mission) { was_checked(mission, past) }
+  claim before Records.new(mission, past) { was_checked(mission, past) }
+  claim before Playback.run(playback) {
+    last Records.new(flown, past) returned _
+      and identical(flown, playback.mission)
+      and identical(past, playback.past)
   }
 
-  0
-}
+  claim before Playback.run(playback) {
+    last LockedFolder.begin_run(_, past, flown) returned _
+      and identical(flown, playback.mission)
+      and identical(past, playback.past)
+  }
 
-spec fn is_checked_since_cataloging() -> Bool {
-  Records.catalog returned _
-    and after Records.catalog(_) returned _ { Archive.check_frames returned _ }
-}
-
-// A playback that stops early still gets a catalog, unless its packets are in doubt. One that can't
-// be saved is still printed.
-fn play_and_catalog(take playback: Playback, is_resume: Bool) -> u8 {
   // What's saved and printed is the ground's catalog, as it stands once the playback is over.
-  claim before Records.new(mission, past) {
-    identical(mission, playback.mission) and identical(past, playback.past)
-  }
-
-  claim before Records.catalog(_) { play returned _ }
-  claim before Archive.save_catalog(_, saved) {
+  claim before Records.catalog(_) { attempt returned _ }
+  claim before LockedFolder.save_catalog(_, saved) {
     last Records.catalog returned made and made == saved
   }
 
   claim before Catalog.summary(shown) { last Records.catalog returned made and made == shown }
 
   // There's a catalog just if packets.bin passes a check that comes after it was made.
-  claim (Archive.save_catalog called) == is_checked_since_cataloging()
-  claim before Archive.save_catalog(_, _) { is_checked_since_cataloging() }
+  claim (LockedFolder.save_catalog called) == is_checked_since_cataloging()
+  claim before LockedFolder.save_catalog(_, _) { is_checked_since_cataloging() }
   claim before Catalog.summary(_) { is_checked_since_cataloging() }
   claim not is_checked_since_cataloging()
     or any Catalog.summary(_) returned text { io.write_stdout(text) called }
 
-  with Ground = Records(playback.mission, playback.past) {
-    ((played, catalog), received) = sockets.until_signal(
-      [:int, :term, :hup],
-      30s,
-      () => (play(edit playback, is_resume), Ground.catalog()),
-    )
+  mission = mission_file.parse(io.read(options.mission.path()))
+  var (folder, past) = if options.resume {
+    LockedFolder.resume(options.archive.path(), mission, options.until?.seconds)
+  } else {
+    (LockedFolder.create(options.archive.path()), History([]))
+  }
 
-    // A file that's in doubt ends the run with 1, even after a signal.
-    var exit_code = played, ending_signal = received
-    playback.archive.check_journal() catch e {
-      (exit_code, ending_signal) = (report_error(1, "{e}"), none)
-    }
+  // Every run begins, plays and finishes. A new playback doesn't exist until it has begun, so a
+  // failure there refuses it. A resume already has a playback to catalog, so it begins as part of
+  // playing, where a failure or a signal only cuts it short.
+  if not options.resume { folder.begin_run(past, mission) }
+  with Ground = Records(mission, past) {
+    outcome = play_until_signal(() => {
+      if options.resume { folder.begin_run(past, mission) }
+      play(folder.archive(), mission, past, options)
+    })
 
-    playback.archive.check_frames() catch e { return report_error(1, "there's no catalog: {e}") }
-    if ending_signal is some(signal) { Signals.exit_with_signal(signal) }
-
-    is_paused = exit_code == 0 and playback.stop_time() < playback.mission.end()
-    playback.archive.save_catalog(catalog) catch e { exit_code = report_error(1, "{e}") }
-    {
-      io.write_stdout(catalog.summary())
-      if is_paused {
-        io.write_stdout("paused at {time_text(playback.stop_time())}\n")
-      }
-    } catch e {
-      exit_code = report_error(1, "output was lost: {e}")
-    }
-
-    exit_code
+    finish(folder, outcome)
   }
 }
 
-fn main() -> u8 {
-  claim io.Folder.open_to_edit.calls.size <= 1
+spec fn was_checked(mission: Mission, past: History) -> Bool {
+  LockedFolder.create returned _
+    or any LockedFolder.resume(_, checked, _) returned opened {
+      identical(opened.1, past) and identical(checked, mission)
+    }
+}
 
-  // A resume writes only once it has passed its checks, and then it doesn't exit with 2.
-  claim before play_and_catalog(begun, is_resume) {
-    not is_resume
-      or any Archive.resume(_, checked, _) returned opened {
-        identical(opened.1, begun.past) and identical(checked, begun.mission)
-      }
+fn play(archive: Archive, mission: Mission, past: History, options: Options) -> Ending {
+  playback = Playback {
+    mission,
+    archive,
+    past,
+    until: options.until?.seconds,
+    speed: options.speed,
+    shows_timeline: options.timeline,
   }
 
-  claim if result == 2 { play_and_catalog never called }
+  playback.run()
+  if playback.stop_time() < mission.end() { :paused(playback.stop_time()) } else { :finished }
+}
 
-  options = cli.read<Options>("flyby") catch e { return cli.report(e) }
-  source = io.read(options.mission.path()) catch e { return report_error(2, "{e}") }
-  mission = mission_file.parse(source) catch e { return report_error(2, e.reason) }
-  (folder, until) = (options.archive.path(), options.until?.seconds)
-  with FileStates = StatesByName() {
-    (archive, past) = {
-      if options.resume {
-        Archive.resume(folder, mission, until)
-      } else {
-        (Archive.create(folder, mission), History([]))
-      }
-    } catch e {
-      return report_error(if e is Tampered(_) { 1 } else { 2 }, "{e}")
-    }
+data Outcome { ending: Ending, catalog: Catalog, signal: unix.SignalKind? }
 
-    playback = Playback {
-      mission,
-      archive,
-      past,
-      until,
-      speed: options.speed,
-      shows_timeline: options.timeline,
-    }
+// However the playback ends, the ground then catalogs what it has. It's inline as `attempt` is.
+inline fn play_until_signal<E: Shown>(work: fn() -> Ending fails Tampered | E) -> Outcome {
+  ((ending, catalog), signal) = sockets.until_signal(
+    [:int, :term, :hup],
+    30s,
+    () => (attempt(:playing, work), Ground.catalog()),
+  )
+  Outcome { ending, catalog, signal }
+}
 
-    play_and_catalog(playback, options.resume)
+spec fn is_checked_since_cataloging() -> Bool {
+  Records.catalog returned _
+    and after Records.catalog(_) returned _ { LockedFolder.check_frames returned _ }
+}
+
+// A playback that stops early still gets a catalog, unless its packets are in doubt.
+fn finish(folder: LockedFolder, outcome: Outcome) -> Ending {
+  claim if result is :refused { outcome.ending is :refused }
+
+  var ending = outcome.ending
+  folder.check_journal() catch e { ending = report(:files_in_doubt, "{e}") }
+  folder.check_frames() catch e { return report(:files_in_doubt, "there's no catalog: {e}") }
+  if outcome.signal is some(signal) and ending.yields_to_signal() {
+    Signals.exit_with_signal(signal)
   }
+
+  publish(folder, outcome.catalog, ending)
+}
+
+// Saves and prints the catalog. One that can't be saved is still printed.
+fn publish(folder: LockedFolder, catalog: Catalog, played: Ending) -> Ending {
+  var ending = played
+  folder.save_catalog(catalog) catch e { ending = report(:cut_short, "{e}") }
+  {
+    io.write_stdout(catalog.summary())
+    if played is :paused(time) { io.write_stdout("paused at {time_text(time)}\n") }
+  } catch e {
+    ending = report(:cut_short, "output was lost: {e}")
+  }
+
+  ending
 }

@@ -9,6 +9,10 @@ import ./spans { Span }
 
 pub data InvalidMission { reason: Text }
 
+pub InvalidMission is Shown {
+  fn text(self) -> Text { @reason }
+}
+
 type Name = Text where is_name(it), "can't be blank or contain control characters"
 
 fn is_name(text: Str) -> Bool {

@@ -14,9 +14,9 @@ import ./packets { Packet, intact_packet }
 import ./spans { Span, covers, runs, runs_text }
 
 pub data Playback {
-  mission: Mission,
+  mission: read Mission,
   archive: Archive,
-  past: History,
+  past: read History,
   until: Seconds? = none,
   speed: Speed?,
   shows_timeline: Bool,
@@ -143,7 +143,7 @@ fn Playback.send_requests(self, index: Size, ranges: [Span]) -> List<Request> {
 
   requests = Ground.book(index, ranges, MissionClock.now())
   @record(:requested(requests))
-  @check_files()
+  @archive.check_files()
   for request in requests {
     link.send(:play(request.packets, @mission.periods[index], request.first_slot))
   }
@@ -181,24 +181,17 @@ fn Playback.end_period(self, index: Size) {
   blocks = Ground.erasable_blocks()
   @record(:period_ended(Ground.note_order(blocks)))
   if not blocks.is_empty() {
-    @check_files()
+    @archive.check_files()
     link.send(:erase(blocks))
     @report(index, "ordered erasure of blocks {runs_text(runs(blocks))}")
   }
 }
 
-// Both files have passed their checks, and nothing has been recorded or printed since.
+// Both files have passed their checks, and nothing has been recorded or printed since. Recording
+// waits for the disk, and a file may be tampered with meanwhile.
 spec fn is_checked_since_recording() -> Bool {
   Playback.report never called
-    and after Archive.record(_, _) returned _ {
-      Archive.check_frames returned _ and Archive.check_journal returned _
-    }
-}
-
-// Recording waits for the disk, and a file may be tampered with meanwhile.
-fn Playback.check_files(self) {
-  @archive.check_journal()
-  @archive.check_frames()
+    and after Archive.record(_, _) returned _ { Archive.check_files returned _ }
 }
 
 spec fn has_arrived(packet: Packet) -> Bool {

@@ -1,5 +1,6 @@
 // Helpers that fly a mission on a fake disk. The tests are in flights/, by subject.
 import system { FakeDisk, FakeStdout }
+import ./archive { LockedFolder }
 import ./audit { check_choices, check_order_times, check_timeline }
 import ./catalog { Catalog }
 import ./ground { Records }
@@ -13,14 +14,14 @@ pub data Outcome { timeline: Text, catalog: Catalog }
 // Runs the folder's playback, and starts one if there's none.
 pub fn fly(mission: Mission, folder: Path, until: Seconds? = none) -> Outcome {
   with FileStates = StatesByName() {
-    (archive, past) = if io.exists(folder) {
-      var (resumed, earlier) = Archive.resume(folder, mission, until)
-      resumed.begin_run(earlier, mission)
-      (resumed, earlier)
+    var (locked, past) = if io.exists(folder) {
+      LockedFolder.resume(folder, mission, until)
     } else {
-      (Archive.create(folder, mission), History([]))
+      (LockedFolder.create(folder), History([]))
     }
 
+    locked.begin_run(past, mission)
+    archive = locked.archive()
     printed = timeline().size
     playback = Playback { mission, archive, past, until, speed: none, shows_timeline: true }
     with Ground = Records(mission, playback.past) {
