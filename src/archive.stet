@@ -146,7 +146,7 @@ pub fn LockedFolder.begin_run(edit self, past: History, mission: Mission) {
 
   // The journal is written afresh, since its last line may be torn or not yet on the disk. It comes
   // before packets.bin, or a crash could leave a used folder with nothing to resume.
-  @journal = none  // Saving replaces the old file even if it then fails, and that isn't tampering.
+  @journal = none  // Even a save that fails may replace the old file, which isn't tampering.
   @folder.save(journal_name, text)
   @journal = GuardedFile.open(@folder, journal_name, text.size)
   if @frames is none {

@@ -52,7 +52,7 @@ fn stop_with(frames: [u8]) {
   var booked = Ledger(sample.light_time, sample.periods)
   archive.record(Entry {
     time: 0,
-    event: :requested(booked.book_all(0, [Span(7, 8), Span(1, 4)], 0)),
+    event: :requested(booked.book_all(0, [Span(7, 8), Span(1, 4)], 0, [])),
   })
 
   archive.record(Entry { time: 1010, event: :answered([Span(7, 8)]) })

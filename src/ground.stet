@@ -7,7 +7,7 @@ import ./inventory {
 import ./ledger { Ledger, Request, can_book, is_in_time }
 import ./mission { Mission, Seconds }
 import ./packets { Packet }
-import ./planner
+import ./planner { Plan }
 import ./spans { Span, are_apart, covers, max_packets }
 
 // The first three are frozen so that a snapshot can share them, and needn't copy them.
@@ -45,10 +45,9 @@ spec fn is_stored(number: Int, earlier: [Span], archived: [Packet]) -> Bool {
 pub type Snapshot { mission: Frozen<Mission>, inventory: Frozen<Inventory>, ledger: Frozen<Ledger> }
   claim @ledger.periods == @mission.periods
 
-// Returns the ranges to request for the period with this index.
-pub fn Snapshot.plan(self, index: Size, now: Seconds) -> List<Span> {
-  claim can_book(@ledger, index, result, now)
-  claim last planner.plan returned ranges and ranges == result
+pub fn Snapshot.plan(self, index: Size, now: Seconds) -> Plan {
+  claim result.index == index and can_book(@ledger, index, result.ranges, now)
+  claim last planner.plan returned planned and planned == result
 
   planner.plan(@mission, index, now, @inventory, @ledger)
 }
@@ -95,7 +94,8 @@ fn rebooked(mission: Mission, past: History) -> Ledger {
   for requests in past.requests[past.ended_periods..] {
     first = requests.first() else continue
     ranges = requests.map(request => request.packets)
-    _ = booked.book_all(first.period, ranges, first.sent) catch refusal {
+    in_flight = booked.in_flight(first.sent)
+    _ = booked.book_all(first.period, ranges, first.sent, in_flight) catch refusal {
       panic("a request that was booked once can be booked again: {refusal}")
     }
   }
@@ -109,19 +109,30 @@ fn Records.snapshot(self) -> Snapshot {
   Snapshot { mission: @mission, inventory: @inventory, ledger: @ledger }
 }
 
-// Books a request for each range of a plan, in the period with this index.
-fn Records.book(edit self, index: Size, ranges: [Span], now: Seconds) -> List<Request> {
-  // The ledger accepts a plan that's made in time, from a snapshot of the ledger as it is.
-  claim if is_in_time(old @ledger, index, now) and can_book(old @ledger, index, ranges, now) {
-    Ledger.book_all never failed
-  }
+// Books a request for each range of a plan. Mission time stands still while a plan is made, so the
+// ledger shouldn't have changed. But a proof can't see what other tasks do, so a plan that's out of
+// date is made again here, where nothing can come between.
+fn Records.book(edit self, plan: Plan, now: Seconds) -> List<Request> {
+  // Whatever has been booked or archived so far, the ledger accepts a plan that's made in time.
+  claim if is_in_time(old @ledger, plan.index, now) { Ledger.book_all never failed }
 
   claim @ledger.requests == old @ledger.requests + result
-  claim every request in result { request.period == index and request.sent == now }
-  claim result.map(request => request.packets) == ranges
+  claim every request in result { request.period == plan.index and request.sent == now }
+  claim if plan.is_up_to_date((old @ledger).rooms[plan.index], (old @ledger).in_flight(now)) {
+    result.map(request => request.packets) == plan.ranges and planner.plan never called
+  } else {
+    last planner.plan returned again and result.map(request => request.packets) == again.ranges
+  }
 
-  @ledger.edit_value(booked => booked.book_all(index, ranges, now)) catch refusal {
-    panic("mission time stands still from a period's uplink until its plan is booked: {refusal}")
+  in_flight = @ledger.in_flight(now)
+  ranges = if plan.is_up_to_date(@ledger.rooms[plan.index], in_flight) {
+    plan.ranges
+  } else {
+    planner.plan(@mission, plan.index, now, @inventory, @ledger).ranges
+  }
+
+  @ledger.edit_value(booked => booked.book_all(plan.index, ranges, now, in_flight)) catch refusal {
+    panic("a period's uplink is on time: {refusal}")
   }
 }
 

@@ -99,8 +99,17 @@ pub spec fn is_in_time(ledger: Ledger, index: Int, now: Int) -> Bool {
     and earliest_answer(now, ledger.light_time) <= period.start
 }
 
-// Books a request for each range, in order.
-pub fn Ledger.book_all(edit self, index: Size, ranges: [Span], now: Seconds) -> List<Request> {
+// Books a request for each range, in order. The caller passes what's in flight, since it takes a
+// search of all the requests.
+pub fn Ledger.book_all(
+  edit self,
+  index: Size,
+  ranges: [Span],
+  now: Seconds,
+  in_flight: [Span],
+) -> List<Request> {
+  proved require are_apart(in_flight)
+  proved require every packet: Int { covers(in_flight, packet) == is_in_flight(self, packet, now) }
   claim @light_time == old @light_time and @periods == old @periods
   claim if can_book(old self, index, ranges, now) and is_in_time(old self, index, now) { succeeds }
   claim if succeeds {
@@ -111,7 +120,6 @@ pub fn Ledger.book_all(edit self, index: Size, ranges: [Span], now: Seconds) -> 
       }
   }
 
-  in_flight = @in_flight(now)
   var booked = List<Request>(), booked_end = 0
   for at, range in ranges {
     invariant every request in booked { request.packets.end <= booked_end }

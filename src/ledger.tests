@@ -33,6 +33,6 @@ test "a request has to fit its period, and be sent in time for it" {
 
 test "ranges that are booked together are checked against the earlier ones, and each other" {
   var ledger = sample()
-  expect ledger.book_all(0, [Span(0, 5), Span(4, 6)], 0) fails :still_in_flight
-  expect ledger.book_all(1, [Span(4, 6)], 1049) fails :still_in_flight
+  expect ledger.book_all(0, [Span(0, 5), Span(4, 6)], 0, []) fails :still_in_flight
+  expect ledger.book_all(1, [Span(4, 6)], 1049, ledger.in_flight(1049)) fails :still_in_flight
 }

@@ -23,7 +23,7 @@ import ./planner
 claim never uses link.send except [Playback.send_requests, Playback.end_period]
 claim never uses link.Space.send_up except [Playback.send_requests, Playback.end_period]
 claim never uses Records.book except [Playback.send_requests]
-claim never uses planner.plan except [playback.plan]
+claim never uses planner.plan except [playback.plan, Records.book]
 claim never uses Playback.send_requests except [Playback.run_period]
 claim never uses Playback.end_period except [Playback.run_period]
 claim never uses Inventory.mark_archived except [Playback.archive_arrivals]

@@ -1,7 +1,7 @@
 // Chooses what to ask for in a listening period. It takes it that whatever is in flight will
 // arrive, and leaves any losses to the plans for later periods.
 import ./inventory { Inventory, is_missing, is_wanted, needed_spans, needs, wanted_spans }
-import ./ledger { Ledger, can_book, is_in_flight }
+import ./ledger { Ledger, Room, can_book, is_in_flight }
 import ./merging { Budget }
 import ./mission { Mission, Observation, Period, Seconds }
 import ./selection { Selection }
@@ -13,19 +13,38 @@ import ./turn_taking {
 // `size` is how many of the turn's packets there still are to ask for.
 type Need { priority: Int, turn: Turn, size: Int }
 
-// Returns the ranges to request for the period with this index, whose uplink is now.
+// The ranges to request for the period with this index, and what the ledger said when they were
+// chosen.
+pub type Plan {
+  pub readonly index: Size,
+  pub readonly ranges: List<Span>,
+  pub readonly room: Room,
+  pub readonly in_flight: List<Span>,
+}
+  claim are_apart(@ranges) and @ranges.size <= @room.commands
+  claim @ranges.sum(range => range.size()) <= @room.capacity
+  claim every packet: Int { not (covers(@ranges, packet) and covers(@in_flight, packet)) }
+
+// Does the ledger still say what the plan relied on? One that asks for nothing relied on nothing.
+pub fn Plan.is_up_to_date(self, room: Room, in_flight: [Span]) -> Bool {
+  @ranges.is_empty() or (@room == room and @in_flight == in_flight)
+}
+
+// Plans the period with this index, whose uplink is now.
 pub fn plan(
   mission: Mission,
   index: Size,
   now: Seconds,
   inventory: Inventory,
   ledger: Ledger,
-) -> List<Span> {
+) -> Plan {
   proved require ledger.periods == mission.periods
-  claim can_book(ledger, index, result, now)
+  claim can_book(ledger, index, result.ranges, now)
+  claim result.index == index and result.room == ledger.rooms[index]
+  claim result.ranges.is_empty() or result.in_flight == ledger.in_flight(now)
 
   // A packet that's only discarded, or isn't listed, is asked for only between two wanted ones.
-  claim every range in result {
+  claim every range in result.ranges {
     is_wanted(mission, range.start) and is_wanted(mission, range.end - 1)
   }
 
@@ -35,7 +54,7 @@ pub fn plan(
       and turn.outlook.budget == remaining_budget(mission, index, ledger)
       and every packet: Int {
         if covers(turn.selection.gaps, packet) {
-          covers(result, packet) and any observation in mission.observations {
+          covers(result.ranges, packet) and any observation in mission.observations {
             needs(observation, packet)
               and finishes(turn.outlook.ranges, observation, inventory, ledger, now)
           }
@@ -54,7 +73,7 @@ pub fn plan(
   }
 
   room = ledger.rooms[index]
-  if room.commands == 0 { return [] }
+  if room.commands == 0 { return Plan { index, ranges: [], room, in_flight: [] } }
 
   in_flight = ledger.in_flight(now)
   open = open_gaps(mission, inventory, in_flight)
@@ -67,6 +86,16 @@ pub fn plan(
     mission.periods[index + 1..],
   )
 
+  // The outlook includes all that's open of a turn, so it finishes that turn's observation.
+  prove every turn in ranked {
+    if includes(first.outlook, turn, open) {
+      any observation in mission.observations {
+        is_turn_of(turn, observation)
+          and finishes(first.outlook.ranges, observation, inventory, ledger, now)
+      }
+    }
+  }
+
   // Those that were served have no room for more, so this serves the ones that can't be finished.
   var selection = first.selection
   fill_turn_by_turn(edit selection, ranked, open)
@@ -78,7 +107,7 @@ pub fn plan(
     open,
   )
 
-  selection.ranges
+  Plan { index, ranges: selection.ranges, room, in_flight }
 }
 
 // With what's archived or in flight, these ranges make up the observation and its calibration.

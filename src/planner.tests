@@ -4,7 +4,7 @@ import ./samples { discarded, mission_with, observation, period }
 const dark = Calibration { name: "dark", packets: Span(90, 95) }
 
 fn first_plan(mission: Mission) -> List<Span> {
-  plan(mission, 0, 0, Inventory(mission), Ledger(mission.light_time, mission.periods))
+  plan(mission, 0, 0, Inventory(mission), Ledger(mission.light_time, mission.periods)).ranges
 }
 
 test "an observation that can be completed goes before a more important one that can't" {
@@ -78,12 +78,12 @@ test "a packet is left alone while it's in flight, and asked for again if it nev
   periods = [period(1000, 10, 2), period(2099, 10, 2), period(2199, 10, 2)]
   mission = mission_with([observation("a", Span(0, 15))], periods)
   var inventory = Inventory(mission), ledger = Ledger(mission.light_time, periods)
-  _ = ledger.book_all(0, [Span(0, 10)], 0)
-  expect plan(mission, 1, 1099, inventory, ledger) == [Span(10, 15)]
+  _ = ledger.book_all(0, [Span(0, 10)], 0, ledger.in_flight(0))
+  expect plan(mission, 1, 1099, inventory, ledger).ranges == [Span(10, 15)]
 
-  _ = ledger.book_all(1, [Span(10, 15)], 1099)
+  _ = ledger.book_all(1, [Span(10, 15)], 1099, ledger.in_flight(1099))
   for packet in [0, 2, 4, 5, 6, 7, 8] { inventory.mark_archived(packet) }
-  expect plan(mission, 2, 1199, inventory, ledger) == [Span(1, 4), Span(9, 10)]
+  expect plan(mission, 2, 1199, inventory, ledger).ranges == [Span(1, 4), Span(9, 10)]
 }
 
 test "packets in flight put an observation out of reach only if they outlast the last uplink" {
@@ -96,8 +96,8 @@ test "packets in flight put an observation out of reach only if they outlast the
 
   // These leave three gaps for two commands. The first is due at 1050, and the second at 1100.
   var ledger = Ledger(mission.light_time, periods)
-  _ = ledger.book_all(0, [Span(10, 12), Span(20, 22)], 0)
-  expect plan(mission, 1, 100, Inventory(mission), ledger) == [expected]
+  _ = ledger.book_all(0, [Span(10, 12), Span(20, 22)], 0, ledger.in_flight(0))
+  expect plan(mission, 1, 100, Inventory(mission), ledger).ranges == [expected]
 }
 
 test "a long period's only command isn't wasted on a short calibration" {

@@ -11,6 +11,7 @@ import ./link { Link, Space }
 import ./mission { Mission, Seconds, time_text }
 import ./mission_clock { Alarms, Interrupted, MissionClock, Speed, keep_time, sleep_until }
 import ./packets { Packet, intact_packet }
+import ./planner { Plan }
 import ./spans { Span, covers, runs, runs_text }
 
 pub data Playback {
@@ -53,10 +54,10 @@ fn Playback.run_period(self, index: Size) {
   // The period's requests leave in just one of the playback's runs.
   spec was_sent = index < @past.requests.size
   claim Playback.send_requests.calls.size <= 1 and Playback.end_period.calls.size <= 1
-  claim before Playback.send_requests(_, sent_index, _) { sent_index == index and not was_sent }
-  claim before Playback.send_requests(_, _, _) { sleep_until.calls.size == 1 }
-  claim before Playback.send_requests(_, _, ranges) {
-    last plan(index) returned planned and planned == ranges
+  claim before Playback.send_requests(_, sent) { sent.index == index and not was_sent }
+  claim before Playback.send_requests(_, _) { sleep_until.calls.size == 1 }
+  claim before Playback.send_requests(_, sent) {
+    last plan(index) returned planned and planned == sent
   }
 
   claim before Playback.end_period(_, _) { was_sent or Playback.send_requests returned _ }
@@ -69,8 +70,8 @@ fn Playback.run_period(self, index: Size) {
     sent_earlier
   } else {
     sleep_until(task, @mission.uplink_time(period))
-    ranges = plan(index)
-    as_cleanup(() => @send_requests(index, ranges))
+    planned = plan(index)
+    as_cleanup(() => @send_requests(planned))
   }
 
   for due_together in in_flight.chunks_by(request => request.due) {
@@ -88,7 +89,7 @@ fn Playback.run_period(self, index: Size) {
 
 // A plan can take minutes, so it's made in time slices, between which a signal can stop it. Mission
 // time stands still meanwhile, so the snapshot stays true.
-fn plan(index: Size) -> List<Span> {
+fn plan(index: Size) -> Plan {
   claim before Snapshot.plan(snapshot, planned_index, now) {
     planned_index == index
       and last MissionClock.now returned now
@@ -97,7 +98,7 @@ fn plan(index: Size) -> List<Span> {
   }
 
   claim if succeeds {
-    any Snapshot.plan(_, _, _) returned ranges { ranges == result }
+    any Snapshot.plan(_, _, _) returned planned { planned == result }
   }
 
   (snapshot, now) = (Ground.snapshot(), MissionClock.now())
@@ -107,12 +108,10 @@ fn plan(index: Size) -> List<Span> {
   }
 }
 
-fn Playback.send_requests(self, index: Size, ranges: [Span]) -> List<Request> {
+fn Playback.send_requests(self, planned: Plan) -> List<Request> {
   // The period's requests are booked once, at the clock's time.
   claim Ground.book.calls.size <= 1
-  claim before Ground.book(booked_index, booked_ranges, now) {
-    booked_index == index and booked_ranges == ranges and last MissionClock.now returned now
-  }
+  claim before Ground.book(booked, now) { booked == planned and last MissionClock.now returned now }
 
   // The nth command is the nth request, with its own period and slots, and it leaves before the
   // task next sleeps.
@@ -123,7 +122,7 @@ fn Playback.send_requests(self, index: Size, ranges: [Span]) -> List<Request> {
       and command is :play(asked, period, slot)
       and request.packets == asked
       and request.first_slot == slot
-      and @mission.periods.get(index) == period
+      and @mission.periods.get(planned.index) == period
   }
 
   // No request leaves until the journal has it.
@@ -141,7 +140,8 @@ fn Playback.send_requests(self, index: Size, ranges: [Span]) -> List<Request> {
     last Ground.book returned booked and Link.send_up.calls.size == booked.size and result == booked
   }
 
-  requests = Ground.book(index, ranges, MissionClock.now())
+  index = planned.index
+  requests = Ground.book(planned, MissionClock.now())
   @record(:requested(requests))
   @archive.check_files()
   for request in requests {

@@ -88,6 +88,8 @@ pub fn add_whole_turns(edit selection: Selection, turns: [Turn], open: [Span]) -
   if left.size == 1 { return [] }
 
   half = left.size / 2
+
+  // allow(deep-input): each level halves the turns
   first = add_whole_turns(edit selection, left[..half], open)
   second = add_whole_turns(edit selection, left[half..], open)
 
@@ -145,6 +147,8 @@ pub fn fill_turn_by_turn(
     selection.fill_in_best_order(within(only, open), later)
   } else if not selection.add_all(gaps_of_all(left, open)) {
     half = left.size / 2
+
+    // allow(deep-input): each level halves the turns
     fill_turn_by_turn(edit selection, left[..half], open, later)
     fill_turn_by_turn(edit selection, left[half..], open, later)
   }
