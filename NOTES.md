@@ -25,8 +25,7 @@ These hold across all the runs of a playback, whatever was edited between them.
 10. A run never writes into a folder other than the one that it began in.
 
 ## Other rules
-- A period's requests leave exactly one round trip before it starts, and fill its slots in packet
-  order. The light time is constant.
+- A period's requests fill its slots in packet order.
 - A request has had time to be answered when the slot of its last packet ends, rounded up to a
   second. An answer that's due at the moment of an uplink is taken in first.
 - Packets that are asked for only to bridge two gaps count toward rules 1 and 3 like any others. If
@@ -43,20 +42,13 @@ These hold across all the runs of a playback, whatever was edited between them.
   later periods better able to finish it, or as able, and carries more of the two. A calibration
   that no observation uses, or only discarded ones, comes last of all.
 - Observations and calibrations may share packets, but not names.
-- A packet is "listed" if it's part of any observation or calibration, used or not. It's "wanted"
-  too, unless all that list it are discarded observations.
-- A block is erasable exactly when it holds a listed packet, and all of its wanted packets are
-  archived. One with nothing listed is kept, even if it was requested to bridge two gaps.
 - A calibration with a `discard` field is refused, even if it's `false`.
-- Each erase order names every erasable block, so it makes up for a lost one, and there's no order
-  while none is erasable. Orders aren't acknowledged, so if the last one is lost, its newest blocks
-  stay on the recorder.
+- Erase orders aren't acknowledged. Each makes up for any earlier one that was lost, but if the last
+  is lost, its newest blocks stay on the recorder.
 - Erase orders don't count against a period's commands.
 - After a signal, a failure or a crash, a playback stands at the last event that it recorded, or
   where that run began. Other events at that same time may be still to come, under the new plan.
 - A playback never stands earlier than it stood, even if all its later periods are removed.
-- Frames that a crash left uncounted are cut off by a resume, even intact ones. Their answer is
-  still in flight, so they're stored again if they're still wanted.
 - An event is recorded before it's printed. So no timeline repeats one, but a crash or a failure
   between the two leaves it out of them all.
 - "Wanted" and "erasable" go by the mission file of the run at hand. So once nothing in a block is
