@@ -33,11 +33,10 @@ These hold across all the runs of a playback, whatever was edited between them.
 - "Can be finished" means that what's missing and not in flight fits the remaining periods' total
   capacity and commands, after the finishable observations that rank higher. It allows for no
   further losses, and for no bridge across a packet that's still in flight at the last uplink.
-- Observations that can't be finished go by priority, near miss or not.
 - "Served before" means that a packet is left out only if it wouldn't fit beside what its own
   observation, and those that go before it, were given in that period.
-- Equal priorities go to the observation with the fewest packets left to ask for, and then to the
-  one that's listed first.
+- Observations that can't be finished go by priority too, near miss or not. Equal priorities go to
+  the observation with the fewest packets left to ask for, and then to the one that's listed first.
 - An observation's calibration is asked for before its own packets, unless another order leaves the
   later periods better able to finish it, or as able, and carries more of the two. A calibration
   that no observation uses, or only discarded ones, comes last of all.
@@ -47,8 +46,8 @@ These hold across all the runs of a playback, whatever was edited between them.
   is lost, its newest blocks stay on the recorder.
 - Erase orders don't count against a period's commands.
 - After a signal, a failure or a crash, a playback stands at the last event that it recorded, or
-  where that run began. Other events at that same time may be still to come, under the new plan.
-- A playback never stands earlier than it stood, even if all its later periods are removed.
+  where that run began. Other events at that time may be still to come, under the next run's
+  mission. It never stands earlier than it stood, even if all its later periods are removed.
 - An event is recorded before it's printed. So no timeline repeats one, but a crash or a failure
   between the two leaves it out of them all.
 - "Wanted" and "erasable" go by the mission file of the run at hand. So once nothing in a block is
@@ -58,9 +57,9 @@ These hold across all the runs of a playback, whatever was edited between them.
 - A mission file that's invalid by itself is refused for that, before it's compared with the past.
 - With `--speed`, a run lasts until the time at which it will stand, even if nothing happens then.
   A resume is paced from the standing time, so a wait that a signal cut short starts over.
-- A file that's renamed during a run counts as removed. Once a run has noticed harm, putting the
-  file back doesn't help. If it can't look packets.bin up at its end, it has no catalog either.
-- A run that finds a file harmed exits with 1, even after a signal.
+- A run that finds a file harmed exits with 1, even after a signal, and even if the file is put
+  back. A renamed file counts as removed. A run that can't look packets.bin up at its end has no
+  catalog.
 - The folder may be named by a link, but a link in place of one of its three files isn't followed.
 - Only a run that reaches its `--until` prints `paused at`.
 - A journal that ends with a pause or an end, and then a torn line, allows no uncounted bytes in
